@@ -1,0 +1,14 @@
+# Notes
+
+## Open questions about the spec
+- **Is it a tie when both nearest flags are the same nation's?** Taken as no. Water belongs to "whoever" has the nearest flag, so only a tie between different nations leaves it to nobody. Otherwise two of your own buoys could cut your corridor in half.
+- **Do squares that meet only at a corner connect?** Taken as no. They have to share a side.
+- **What is "a corridor to the sea"?** Taken as a required square, the sea gate. A winning territory is connected, so it then holds a corridor from the rowboat to that gate.
+
+## Rules that must always hold
+1. A patch of water belongs to the nation with the nearest flag, by exact squared distance. If nations tie, it's nobody's.
+2. I win exactly when my waters are in one piece, hold every oyster bed and the sea gate, and hold no ferry lane or jetty.
+3. Every protest is true, and nothing that keeps me from winning goes unlisted.
+4. Every bay can be won with the buoys that I'm given.
+5. I never have more buoys out than I was given, each is alone on open water, and a refused move changes nothing.
+6. Hints never lie: a square that's ruled out is in no winning layout, and following the hints wins the bay.
