@@ -1,0 +1,39 @@
+// The nearest-flag rule.
+import ./bay { Bay, Flag, Nation }
+import ./square { Square }
+
+// One of the nation's flags is strictly nearer than every flag of the other nations.
+spec fn is_nearest(nation: Nation, flags: [Flag], square: Square) -> Bool {
+  any own in flags {
+    own.nation == nation and every other in flags {
+      other.nation == nation
+        or own.square.squared_distance(square) < other.square.squared_distance(square)
+    }
+  }
+}
+
+// Returns none if nations tie.
+fn nearest_nation(flags: [Flag], square: Square) -> Nation? {
+  claim every nation: Nation { (result == nation) == is_nearest(nation, flags, square) }
+
+  nearest = try flags.min_by(flag => flag.square.squared_distance(square))
+  distance = nearest.square.squared_distance(square)
+  is_tied = flags.any(
+    flag => flag.nation != nearest.nation and flag.square.squared_distance(square) == distance
+  )
+  if is_tied { none } else { nearest.nation }
+}
+
+pub fn all_flags(bay: Bay, buoys: [Square]) -> List<Flag> {
+  var flags = ([bay.rowboat] + buoys).map(square => Flag { nation: :rowboat, square })
+  for flag in bay.neighbors { flags.push(flag) }
+  flags
+}
+
+pub fn owner(bay: Bay, buoys: [Square], square: Square) -> Nation? {
+  claim every nation: Nation {
+    (result == nation) == (bay.is_wet(square) and is_nearest(nation, all_flags(bay, buoys), square))
+  }
+
+  if bay.is_wet(square) { nearest_nation(all_flags(bay, buoys), square) } else { none }
+}
