@@ -71,3 +71,11 @@ pub fn Bay.is_wet(self, square: Square) -> Bool {
 
   @terrain.get(square) is some(kind) and kind != :land
 }
+
+pub fn Bay.squares_with(self, demand: Demand) -> List<Square> {
+  claim every square: Square {
+    result.has(square) == (@terrain.get(square)?.demand == demand)
+  }
+
+  @terrain.keys().filter(square => @terrain.get(square)?.demand == demand)
+}

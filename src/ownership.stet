@@ -25,6 +25,17 @@ fn nearest_nation(flags: [Flag], square: Square) -> Nation? {
 }
 
 pub fn all_flags(bay: Bay, buoys: [Square]) -> List<Flag> {
+  claim result.has(Flag { nation: :rowboat, square: bay.rowboat })
+  claim every square in buoys { result.has(Flag { nation: :rowboat, square }) }
+  claim every flag in bay.neighbors { result.has(flag) }
+  claim every flag in result {
+    if flag.nation == :rowboat {
+      flag.square == bay.rowboat or buoys.has(flag.square)
+    } else {
+      any neighbor in bay.neighbors { neighbor == flag }
+    }
+  }
+
   var flags = ([bay.rowboat] + buoys).map(square => Flag { nation: :rowboat, square })
   for flag in bay.neighbors { flags.push(flag) }
   flags
@@ -35,5 +46,25 @@ pub fn owner(bay: Bay, buoys: [Square], square: Square) -> Nation? {
     (result == nation) == (bay.is_wet(square) and is_nearest(nation, all_flags(bay, buoys), square))
   }
 
+  claim (result == :rowboat) == is_ours(bay, buoys, square)
+
   if bay.is_wet(square) { nearest_nation(all_flags(bay, buoys), square) } else { none }
+}
+
+// Whether a flag of the Republic at `anchorage` would win `square`. The neighbors never move, so
+// this doesn't depend on the Republic's other flags.
+pub fn would_claim(bay: Bay, anchorage: Square, square: Square) -> Bool {
+  distance = anchorage.squared_distance(square)
+  bay.neighbors.all(flag => distance < flag.square.squared_distance(square)) and bay.is_wet(square)
+}
+
+pub fn is_ours(bay: Bay, buoys: [Square], square: Square) -> Bool {
+  would_claim(bay, bay.rowboat, square) or buoys.any(buoy => would_claim(bay, buoy, square))
+}
+
+// The Republic's waters, in reading order.
+pub fn territory(bay: Bay, buoys: [Square]) -> List<Square> {
+  claim every square: Square { result.has(square) == is_ours(bay, buoys, square) }
+
+  bay.terrain.keys().filter(square => is_ours(bay, buoys, square))
 }
