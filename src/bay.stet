@@ -79,3 +79,10 @@ pub fn Bay.squares_with(self, demand: Demand) -> List<Square> {
 
   @terrain.keys().filter(square => @terrain.get(square)?.demand == demand)
 }
+
+// Open water where neither the rowboat nor a neighbor has a flag.
+pub fn Bay.is_anchorage(self, square: Square) -> Bool {
+  @terrain.get(square) == :water
+    and square != @rowboat
+    and @neighbors.all(flag => flag.square != square)
+}
