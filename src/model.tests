@@ -1,0 +1,72 @@
+// A slow and plain version of the rules, written from SPEC.md. It works on a sketch's characters,
+// and calls nothing of the program's.
+import random
+
+pub type Place = (Int, Int)  // column and row
+pub data Model { marks: Map<Place, u8>, sketch: Text }
+
+// A small, crowded bay, which may or may not be winnable.
+pub fn Model.new(seed: Int) -> Model {
+  var rng = random.new(seed), deck = copy "RDDKos=j####".bytes
+  deck.grow_to(35, '.')
+  rng.shuffle(edit deck)
+  var model = Model { marks: Map(), sketch: "" }
+  for i, mark in deck {
+    model.marks[(i % 7, i / 7)] = mark
+    model.sketch.add("{Char(mark)}{if i % 7 == 6 { "\n" } else { " " }}")
+  }
+
+  model
+}
+
+// The initial of the nation that owns the place.
+pub fn Model.owner(self, buoys: [Place], place: Place) -> u8? {
+  if @marks.get(place) == '#' { return none }
+  var best = Int.max_value(), nations = Set<u8>()
+  for (x, y), mark in @marks {
+    nation = if buoys.has((x, y)) { 'R' } else { mark }
+    if nation is not 'A'..='Z' { continue }
+    distance = (x - place.0).pow(2) + (y - place.1).pow(2)
+    if distance < best {
+      best = distance
+      nations.clear()
+    }
+
+    if distance == best { nations.add(nation) }
+  }
+
+  if nations.size == 1 { nations.keys()[0] } else { none }
+}
+
+pub fn Model.wins(self, buoys: [Place]) -> Bool {
+  var ours = Set<Place>()
+  for place, mark in @marks {
+    is_ours = @owner(buoys, place) == 'R'
+    if (if is_ours { mark is '=' | 'j' } else { mark is 'o' | 's' }) { return false }
+    if is_ours { ours.add(place) }
+  }
+
+  erase_piece(edit ours, ours.keys()[0])
+  ours.is_empty()
+}
+
+fn erase_piece(edit places: Set<Place>, start: Place) {
+  if not places.swap_remove(start) { return }
+  (x, y) = start
+  for next in [(x - 1, y), (x + 1, y), (x, y - 1), (x, y + 1)] { erase_piece(edit places, next) }
+}
+
+pub fn Model.open_water(self) -> List<Place> {
+  @marks.keys().filter(place => @marks.get(place) == '.')
+}
+
+// Tries every way to add up to `spare` buoys from `places`.
+pub fn Model.can_win(self, buoys: [Place], places: [Place], spare: Int) -> Bool {
+  if @wins(buoys) { return true }
+  if spare == 0 { return false }
+  for i, place in places {
+    if @can_win(buoys + [place], places[i + 1..], spare - 1) { return true }
+  }
+
+  false
+}
