@@ -1,22 +1,32 @@
 // A slow and plain version of the rules, written from SPEC.md. It works on a sketch's characters,
 // and calls nothing of the program's.
 import random
+import ./bay { Bay }
+import ./helpers { to_place }
 
 pub type Place = (Int, Int)  // column and row
-pub data Model { marks: Map<Place, u8>, sketch: Text }
+pub data Model { marks: Map<Place, u8> }
 
 // A small, crowded bay, which may or may not be winnable.
 pub fn Model.new(seed: Int) -> Model {
   var rng = random.new(seed), deck = copy "RDDKos=j####".bytes
   deck.grow_to(35, '.')
   rng.shuffle(edit deck)
-  var model = Model { marks: Map(), sketch: "" }
-  for i, mark in deck {
-    model.marks[(i % 7, i / 7)] = mark
-    model.sketch.add("{Char(mark)}{if i % 7 == 6 { "\n" } else { " " }}")
-  }
+  var marks = Map<Place, u8>()
+  for i, mark in deck { marks[(i % 7, i / 7)] = mark }
+  Model { marks }
+}
 
-  model
+pub fn Model.of(bay: Bay) -> Model {
+  var marks = Map<Place, u8>()
+  for square, terrain in bay.terrain { marks[to_place(square)] = terrain.mark }
+  for flag in bay.neighbors { marks[to_place(flag.square)] = flag.nation.initial }
+  marks[to_place(bay.rowboat)] = 'R'
+  Model { marks }
+}
+
+pub fn Model.sketch(self) -> Text {
+  @marks.map((place, mark) => "{if place.0 == 0 { "\n" } else { " " }}{Char(mark)}").join("").trim()
 }
 
 // The initial of the nation that owns the place.

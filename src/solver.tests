@@ -6,7 +6,7 @@ type Few = Int where 0 <= it <= 3
 
 test "owners and verdicts agree with the model" (seed: Int, count: Few) {
   plain = Model(seed)
-  bay = Bay.from_sketch(plain.sketch, 3)
+  bay = Bay.from_sketch(plain.sketch(), 3)
   var rng = random.new(seed)
   places = rng.sample(plain.open_water(), count)
   buoys = places.map(from_place)
@@ -23,7 +23,7 @@ test "the search finds a shortest win whenever trying everything does" {
     plain = Model(seed)
     var rng = random.new(seed)
     kept = rng.sample(plain.open_water(), seed % 3)
-    if complete(Bay.from_sketch(plain.sketch, 3), kept.map(from_place)) is some(layout) {
+    if complete(Bay.from_sketch(plain.sketch(), 3), kept.map(from_place)) is some(layout) {
       winnable += 1
       expect plain.wins(layout.map(to_place)) and layout[..kept.size].map(to_place) == kept
       added = layout.size - kept.size
