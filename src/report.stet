@@ -1,0 +1,84 @@
+// Puts protests and refusals into words.
+import ./bay { Bay }
+import ./chart
+import ./game { Refusal }
+import ./ownership { owner }
+import ./prose { listed, paragraph }
+import ./protests { protests }
+import ./square { Square }
+
+// The chart, the buoys and the protests.
+pub fn situation(bay: Bay, buoys: [Square]) -> Text {
+  anchored = if buoys.is_empty() { "none anchored" } else { listed(buoys) }
+  var lines: List<Text> = [
+    chart.draw(bay, buoys),
+    "",
+    "Buoys: {anchored}, with {bay.buoy_supply - buoys.size} in the boat.",
+  ]
+  complaints = protest_lines(bay, buoys)
+  lines.push(if complaints.is_empty() { "Protests: none." } else { "Protests:" })
+  for complaint in complaints { lines.push(paragraph("- {complaint}", indent: "  ")) }
+  lines.join("\n")
+}
+
+fn protest_lines(bay: Bay, buoys: [Square]) -> List<Text> {
+  found = protests(bay, buoys)
+  var lines = List<Text>(), lane = List<Square>()
+  for square in found.incidents {
+    if bay.terrain.get(square) == :ferry_lane {
+      lane.push(square)
+    } else {
+      lines.push("{jetty_keeper(bay, square)}: you have claimed our jetty at {square}!")
+    }
+  }
+
+  if not lane.is_empty() {
+    lines.push("Ferry Company: you have claimed our lane at {listed(lane)}!")
+  }
+
+  for square in found.unclaimed {
+    subject = if bay.terrain.get(square) == :sea_gate {
+      "Navy: the sea gate"
+    } else {
+      "Ministry of Lunch: the oyster bed"
+    }
+
+    fate = if owner(bay, buoys, square) is some(nation) {
+      "belongs to the {nation.title}"
+    } else {
+      "is tied, so it's nobody's"
+    }
+
+    lines.push("{subject} at {square} {fate}.")
+  }
+
+  if found.cut_off.first() is some(first) {
+    others = found.cut_off.size - 1
+    rest = if others == 0 {
+      ""
+    } else {
+      " or {others.with_noun("other square", "other squares")} of ours"
+    }
+
+    lines.push("Post Office: no corridor leads to {first}{rest}.")
+  }
+
+  lines
+}
+
+// A jetty is kept by the neighbor whose flag is nearest to it.
+fn jetty_keeper(bay: Bay, jetty: Square) -> Text {
+  flag = bay.neighbors.min_by(neighbor => neighbor.square.squared_distance(jetty))
+    else return "Harbormaster"
+  flag.nation.title
+}
+
+pub fn refusal(reason: Refusal) -> Text {
+  match reason {
+    :off_the_chart(square) => "{square} is off the chart."
+    :not_open_water(square, terrain) => "A buoy needs open water, and {square} is {terrain.title}."
+    :occupied(square) => "There's already a flag at {square}."
+    :no_buoy_there(square) => "You have no buoy at {square}."
+    :too_few_buoys => "There aren't enough buoys left in the boat. Lift one, or move one."
+  }
+}
