@@ -1,0 +1,57 @@
+// Reads a line that the player typed.
+import ./square { Square }
+
+pub type BayNumber = Int where it >= 1
+
+pub type Command =
+  | toggle(List<Square>)
+  | anchor(List<Square>)
+  | lift(List<Square>)
+  | move(from: Square, to: Square)
+  | clear
+  | undo
+  | look
+  | bays
+  | sail_to(BayNumber)
+  | next
+  | help
+  | quit
+
+pub const help = """
+  anchor E4     anchor a buoy on open water (or several: anchor E4 G2)
+  lift E4       take a buoy back into the boat
+  move E4 F5    move a buoy
+  E4            short for anchor E4, or for lift E4 if your buoy is there
+  undo, clear   take back the last move, or lift every buoy
+  look          draw the borders and list the protests
+  bays          list the bays
+  bay 3, next   sail to another bay
+  help, quit
+  """
+
+// Returns none if the line isn't a command.
+pub fn parse(line: Str) -> Command? {
+  lowered = line.lower_ascii().replace(",", " ")
+  words = lowered.words().list()
+  match words {
+    [] | ["look"] | ["map"] => :look
+    ["anchor", _, ..] => :anchor(try parse_squares(words[1..]))
+    ["lift", _, ..] => :lift(try parse_squares(words[1..]))
+    ["move", from, to] | ["move", from, "to", to] =>
+      :move(try Square.parse(from), try Square.parse(to))
+    ["clear"] => :clear
+    ["undo"] => :undo
+    ["bays"] => :bays
+    ["bay", number] => :sail_to(try BayNumber.of(try number.to_int()))
+    ["next"] => :next
+    ["help"] | ["?"] => :help
+    ["quit"] | ["exit"] | ["q"] => :quit
+    else => :toggle(try parse_squares(words))
+  }
+}
+
+fn parse_squares(words: [Str]) -> List<Square>? {
+  var squares = List<Square>()
+  for word in words { squares.push(try Square.parse(word)) }
+  squares
+}

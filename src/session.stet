@@ -1,0 +1,103 @@
+// One sitting of the game: takes a line, and returns what to print.
+import ./atlas { story }
+import ./chart
+import ./command { BayNumber }
+import ./game { Game }
+import ./prose { paragraph }
+import ./protests { wins }
+import ./puzzle { Puzzle }
+import ./report
+import ./square { Square }
+
+const rules = """
+  Every patch of water belongs to whoever has the nearest flag, and a tie is
+  nobody's. Anchor your buoys so that your waters hold every oyster bed and the
+  sea gate, hold no ferry lane or jetty, and are in one piece, side to side.
+  """
+
+pub type Session {
+  number: BayNumber = 1,
+  puzzle: Puzzle,
+  game: Game,
+  bays_won: Set<Int> = Set(),
+  pub readonly is_over: Bool = false,
+}
+
+pub fn Session.new() -> Session { Session { puzzle: story[0], game: Game(story[0].bay) } }
+
+pub fn Session.welcome(self) -> Text {
+  invitation = "Type a square, such as E4, to anchor a buoy there. Type help for the rest."
+  "THE REPUBLIC OF ROWBOAT\n\n{rules}\n\n{chart.legend}\n\n{@arrival()}\n\n{invitation}"
+}
+
+fn Session.farewell(self) -> Text {
+  "The Republic ships its oars, with {@bays_won.size.with_noun("bay", "bays")} won."
+}
+
+pub fn Session.respond(edit self, line: Str) -> Text {
+  order =
+    command.parse(line) else return "The crew doesn't know that order. Type help for the list."
+  buoys = @game.buoys
+  match order {
+    :toggle(squares) => @move(
+      squares.filter(square => buoys.has(square)),
+      squares.filter(square => not buoys.has(square)),
+    )
+    :anchor(squares) => @move([], squares)
+    :lift(squares) => @move(squares, [])
+    :move(from, to) => @move([from], [to])
+    :clear => @move(buoys, [])
+    :undo => if @game.undo() { @situation() } else { "There's no move to take back." }
+    :look => @situation()
+    :bays => @list_bays()
+    :sail_to(number) => @sail_to(number)
+    :next => @sail_to(@number + 1)
+    :help => "{rules}\n\n{chart.legend}\n\n{command.help}"
+    :quit => {
+      @is_over = true
+      @farewell()
+    }
+  }
+}
+
+fn Session.move(edit self, lifted: [Square], anchored: [Square]) -> Text {
+  @game.move(lifted, anchored) catch reason { return report.refusal(reason) }
+  if wins(@game.bay, @game.buoys) { @bays_won.add(@number) }
+  @situation()
+}
+
+fn Session.sail_to(edit self, number: BayNumber) -> Text {
+  @puzzle = story.get(number - 1) else return "The charts end at bay {story.size}."
+  @number = number
+  @game = Game(@puzzle.bay)
+  @arrival()
+}
+
+fn Session.arrival(self) -> Text {
+  "Bay {@number}: {@puzzle.title}\n{paragraph(@puzzle.briefing)}\n\n{@situation()}"
+}
+
+fn Session.situation(self) -> Text {
+  text = report.situation(@game.bay, @game.buoys)
+  if not wins(@game.bay, @game.buoys) { return text }
+  finale = if @bays_won.count(number => number <= story.size) == story.size {
+    "With every charted bay won, the Republic has a seat at the United Nations.\nIt is asked to leave its oars outside.\n"
+  } else {
+    ""
+  }
+
+  "{text}\n\n*** The Republic is recognized in {@puzzle.title}! ***\n{finale}Type next to sail on."
+}
+
+fn Session.list_bays(self) -> Text {
+  var lines = List<Text>()
+  for index, puzzle in story {
+    number = index + 1
+    supply = puzzle.bay.buoy_supply.with_noun("buoy", "buoys")
+    won = if @bays_won.has(number) { ", won" } else { "" }
+    here = if number == @number { " (you are here)" } else { "" }
+    lines.push("{number}  {puzzle.title.pad_end(24)} {supply}{won}{here}")
+  }
+
+  lines.join("\n")
+}

@@ -1,0 +1,48 @@
+import ./helpers { squares }
+
+// Returns the reply to the last of the orders, which have semicolons between them.
+fn Session.play(edit self, orders: Str) -> Text {
+  var reply = ""
+  for order in orders.split(';') { reply = @respond(order) }
+  reply
+}
+
+test "a bare square anchors or lifts, and two of them can move a buoy" {
+  var session = Session()
+  _ = session.play("e4; e4 f4")
+  expect session.game.buoys == squares("F4")
+  _ = session.play("f4")
+  expect session.game.buoys == []
+  _ = session.play("anchor e4; move e4 d4; clear; undo")
+  expect session.game.buoys == squares("D4")
+}
+
+test "a refusal says why" {
+  var session = Session()
+  expect session.play("undo") == "There's no move to take back."
+  expect session.play("z9") == "Z9 is off the chart."
+  expect session.play("f3") == "A buoy needs open water, and F3 is the oyster bed."
+  expect session.play("c3") == "There's already a flag at C3."
+  expect session.play("lift c3") == "You have no buoy at C3."
+  expect session.play("e4; d4").starts_with("There aren't enough buoys")
+}
+
+test "the story can be played to its end" {
+  var session = Session()
+  for index, puzzle in story {
+    reply = session.play(puzzle.solution.map(square => "anchor {square}").join(";"))
+    expect reply.contains("recognized in {puzzle.title}")
+    expect reply.contains("United Nations") == (index == story.size - 1)
+    _ = session.play("next")
+  }
+
+  expect session.play("bays").count(", won") == story.size
+}
+
+test "any line gets a reply that fits the terminal" (lines: List<Text>) {
+  var session = Session()
+  for line in lines {
+    reply = session.respond(line)
+    expect not reply.is_empty() and reply.lines().all(row => row.char_count() <= 80)
+  }
+}

@@ -1,0 +1,12 @@
+#!/bin/sh
+# Plays the built program through a pipe.
+set -e
+
+printf 'f4\nmove f4 h3\nquit\n' | "$PROGRAM" > out
+grep -q 'Navy: the sea gate at I4' out
+grep -q 'recognized in Independence Cove' out
+
+# Bytes that aren't text and a line of ten megabytes are refused, and the game goes on.
+{ printf '\377\000\n'; head -c 10000000 /dev/zero | tr '\0' x; printf '\nh3'; } | "$PROGRAM" > out
+test "$(grep -c "doesn't know that order" out)" = 2
+grep -q 'with 1 bay won' out
