@@ -11,6 +11,8 @@ pub type Command =
   | clear
   | undo
   | look
+  | survey(Square?)
+  | why(Square)
   | bays
   | sail_to(BayNumber)
   | next
@@ -24,6 +26,9 @@ pub const help = """
   E4            short for anchor E4, or for lift E4 if your buoy is there
   undo, clear   take back the last move, or lift every buoy
   look          draw the borders and list the protests
+  survey        mark where a buoy could go, and where it would cause an incident
+  survey F3     mark just the places from which a buoy would claim F3
+  why F3        show the distances that decide F3, and what a buoy there does
   bays          list the bays
   bay 3, next   sail to another bay
   help, quit
@@ -41,6 +46,9 @@ pub fn parse(line: Str) -> Command? {
       :move(try Square.parse(from), try Square.parse(to))
     ["clear"] => :clear
     ["undo"] => :undo
+    ["survey"] => :survey(none)
+    ["survey", square] => :survey(try Square.parse(square))
+    ["why", square] => :why(try Square.parse(square))
     ["bays"] => :bays
     ["bay", number] => :sail_to(try BayNumber.of(try number.to_int()))
     ["next"] => :next

@@ -43,13 +43,7 @@ fn protest_lines(bay: Bay, buoys: [Square]) -> List<Text> {
       "Ministry of Lunch: the oyster bed"
     }
 
-    fate = if owner(bay, buoys, square) is some(nation) {
-      "belongs to the {nation.title}"
-    } else {
-      "is tied, so it's nobody's"
-    }
-
-    lines.push("{subject} at {square} {fate}.")
+    lines.push("{subject} at {square} {allegiance(bay, buoys, square)}.")
   }
 
   if found.cut_off.first() is some(first) {
@@ -64,6 +58,12 @@ fn protest_lines(bay: Bay, buoys: [Square]) -> List<Text> {
   }
 
   lines
+}
+
+// Says who owns a square of water, in words that follow its name.
+pub fn allegiance(bay: Bay, buoys: [Square], square: Square) -> Text {
+  nation = owner(bay, buoys, square) else return "is tied, so it's nobody's"
+  "belongs to the {nation.title}"
 }
 
 // A jetty is kept by the neighbor whose flag is nearest to it.

@@ -8,6 +8,7 @@ import ./protests { wins }
 import ./puzzle { Puzzle }
 import ./report
 import ./square { Square }
+import ./survey
 
 const rules = """
   Every patch of water belongs to whoever has the nearest flag, and a tie is
@@ -49,6 +50,9 @@ pub fn Session.respond(edit self, line: Str) -> Text {
     :clear => @move(buoys, [])
     :undo => if @game.undo() { @situation() } else { "There's no move to take back." }
     :look => @situation()
+    :survey(none) => survey.whole_bay(@game.bay, buoys)
+    :survey(some(target)) => survey.approaches(@game.bay, buoys, target)
+    :why(square) => survey.explain(@game.bay, buoys, square)
     :bays => @list_bays()
     :sail_to(number) => @sail_to(number)
     :next => @sail_to(@number + 1)

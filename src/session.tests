@@ -27,6 +27,14 @@ test "a refusal says why" {
   expect session.play("e4; d4").starts_with("There aren't enough buoys")
 }
 
+test "questions are answered for the buoys that are out" {
+  var session = Session()
+  expect session.play("e3; why f3").starts_with("F3 belongs to the Republic of Rowboat.")
+  expect session.play("survey i4").ends_with("would claim I4.")
+  expect session.play("survey").contains("(*)")
+  expect session.game.buoys == squares("E3")
+}
+
 test "the story can be played to its end" {
   var session = Session()
   for index, puzzle in story {
