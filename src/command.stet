@@ -13,6 +13,7 @@ pub type Command =
   | look
   | survey(Square?)
   | why(Square)
+  | hint
   | bays
   | sail_to(BayNumber)
   | next
@@ -29,6 +30,7 @@ pub const help = """
   survey        mark where a buoy could go, and where it would cause an incident
   survey F3     mark just the places from which a buoy would claim F3
   why F3        show the distances that decide F3, and what a buoy there does
+  hint          ask the pilot for a nudge, and again for the exact square
   bays          list the bays
   bay 3, next   sail to another bay
   help, quit
@@ -49,6 +51,7 @@ pub fn parse(line: Str) -> Command? {
     ["survey"] => :survey(none)
     ["survey", square] => :survey(try Square.parse(square))
     ["why", square] => :why(try Square.parse(square))
+    ["hint"] => :hint
     ["bays"] => :bays
     ["bay", number] => :sail_to(try BayNumber.of(try number.to_int()))
     ["next"] => :next

@@ -3,6 +3,7 @@ import ./atlas { story }
 import ./chart
 import ./command { BayNumber }
 import ./game { Game }
+import ./hint
 import ./prose { paragraph }
 import ./protests { wins }
 import ./puzzle { Puzzle }
@@ -21,6 +22,7 @@ pub type Session {
   puzzle: Puzzle,
   game: Game,
   bays_won: Set<Int> = Set(),
+  last_hinted_layout: List<Square>? = none,
   pub readonly is_over: Bool = false,
 }
 
@@ -53,6 +55,7 @@ pub fn Session.respond(edit self, line: Str) -> Text {
     :survey(none) => survey.whole_bay(@game.bay, buoys)
     :survey(some(target)) => survey.approaches(@game.bay, buoys, target)
     :why(square) => survey.explain(@game.bay, buoys, square)
+    :hint => @ask_pilot()
     :bays => @list_bays()
     :sail_to(number) => @sail_to(number)
     :next => @sail_to(@number + 1)
@@ -70,9 +73,17 @@ fn Session.move(edit self, lifted: [Square], anchored: [Square]) -> Text {
   @situation()
 }
 
+// Asking twice about the same layout gets the exact square.
+fn Session.ask_pilot(edit self) -> Text {
+  is_exact = @last_hinted_layout == @game.buoys
+  @last_hinted_layout = @game.buoys
+  hint.give(@game.bay, @game.buoys, is_exact)
+}
+
 fn Session.sail_to(edit self, number: BayNumber) -> Text {
   @puzzle = story.get(number - 1) else return "The charts end at bay {story.size}."
   @number = number
+  @last_hinted_layout = none
   @game = Game(@puzzle.bay)
   @arrival()
 }

@@ -35,6 +35,14 @@ test "questions are answered for the buoys that are out" {
   expect session.game.buoys == squares("E3")
 }
 
+test "a hint is vague until it's asked for again" {
+  var session = Session()
+  expect session.play("hint").contains("from G1 to I3")
+  expect session.play("hint") == "The pilot sighs, and points at H3."
+  expect session.play("next; hint").starts_with("You can win from here.")
+  expect session.play("h2; hint").starts_with("You can win from here.")
+}
+
 test "the story can be played to its end" {
   var session = Session()
   for index, puzzle in story {

@@ -1,0 +1,42 @@
+import random
+import ./atlas { story }
+import ./game { Game }
+import ./helpers { squares, to_place }
+import ./model { Model }
+
+test "following the hints wins, from wherever the buoys are" {
+  set_time_limit(120s)
+  bay = story[each(0..story.size)].bay
+  var rng = random.new(each(0..30)), played = Game(bay)
+  is_careful = rng.chance(0.7)
+  places = bay.terrain.keys()
+    .filter(square => if is_careful { is_safe(bay, square) } else { bay.is_anchorage(square) })
+  played.move([], rng.sample(places, rng.below(bay.buoy_supply + 1)))
+
+  // There's at most one lift of each kind, and then one hint for each buoy.
+  for _ in 0..bay.buoy_supply + 2 {
+    match advise(bay, played.buoys) {
+      :already_won => break
+      :lift_offenders(lifted) | :lift_dead_end(lifted) => played.move(lifted, [])
+      :anchor(square) => played.move([], [square])
+    }
+  }
+
+  expect Model.of(bay).wins(played.buoys.map(to_place))
+}
+
+test "a hint keeps the buoys that are well placed" {
+  narrows = story[1].bay
+  expect advise(narrows, squares("B2 H2")) == :lift_dead_end(squares("B2"))
+  expect advise(narrows, squares("H2 H4")) == :lift_offenders(squares("H4"))
+  expect advise(narrows, squares("H2 E3")) == :already_won
+}
+
+test "a patch holds its square, and stays on the chart" {
+  bay = story[each(0..story.size)].bay
+  for square, _ in bay.terrain {
+    (first, last) = patch_around(bay, square)
+    expect first.column <= square.column <= last.column and first.row <= square.row <= last.row
+    expect bay.terrain.has(last)
+  }
+}
