@@ -4,12 +4,13 @@ import ./chart
 import ./command { BayNumber }
 import ./game { Game }
 import ./hint
-import ./prose { paragraph }
+import ./prose { listed, paragraph }
 import ./protests { wins }
 import ./puzzle { Puzzle }
 import ./report
 import ./square { Square }
 import ./survey
+import ./uncharted
 
 const rules = """
   Every patch of water belongs to whoever has the nearest flag, and a tie is
@@ -58,7 +59,7 @@ pub fn Session.respond(edit self, line: Str) -> Text {
     :hint => @ask_pilot()
     :bays => @list_bays()
     :sail_to(number) => @sail_to(number)
-    :next => @sail_to(@number + 1)
+    :next => @sail_to(@number.checked_add(1) else return "This is the edge of the world.")
     :help => "{rules}\n\n{chart.legend}\n\n{command.help}"
     :quit => {
       @is_over = true
@@ -81,7 +82,7 @@ fn Session.ask_pilot(edit self) -> Text {
 }
 
 fn Session.sail_to(edit self, number: BayNumber) -> Text {
-  @puzzle = story.get(number - 1) else return "The charts end at bay {story.size}."
+  @puzzle = story.get(number - 1) else uncharted.discover(number)
   @number = number
   @last_hinted_layout = none
   @game = Game(@puzzle.bay)
@@ -114,5 +115,12 @@ fn Session.list_bays(self) -> Text {
     lines.push("{number}  {puzzle.title.pad_end(24)} {supply}{won}{here}")
   }
 
+  lines.push("Bays {story.size + 1} and up are uncharted. Sail to any number you like.")
+  discoveries = @bays_won.keys().filter(number => number > story.size).sorted()
+  if not discoveries.is_empty() {
+    lines.push(paragraph("Of those, you have won {listed(discoveries)}."))
+  }
+
+  if @number > story.size { lines.push("You are in bay {@number}, {@puzzle.title}.") }
   lines.join("\n")
 }

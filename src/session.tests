@@ -55,6 +55,17 @@ test "the story can be played to its end" {
   expect session.play("bays").count(", won") == story.size
 }
 
+test "an uncharted bay counts as won, but not toward the story" {
+  var session = Session()
+  for number in 9..=16 {
+    solution = uncharted.discover(number).solution.map(square => "{square}").join(" ")
+    reply = session.play("bay {number}; {solution}")
+    expect reply.contains("recognized") and not reply.contains("United Nations")
+  }
+
+  expect session.play("bays").contains("you have won 9, 10, 11, 12, 13, 14, 15 and 16.")
+}
+
 test "any line gets a reply that fits the terminal" (lines: List<Text>) {
   var session = Session()
   for line in lines {
