@@ -43,9 +43,13 @@ fn patch_around(bay: Bay, square: Square) -> (Square, Square) {
 pub fn give(bay: Bay, buoys: [Square], is_exact: Bool) -> Text {
   paragraph(match advise(bay, buoys) {
     :already_won => "The bay is won, and the pilot has gone to lunch."
-    :lift_offenders(squares) =>
+    :lift_offenders(squares) => {
       "Lift {listed(squares)}. A buoy there causes an incident, whatever the others do."
-    :lift_dead_end(squares) => "No winning border has {if buoys.size == 1 { "a buoy" } else { "buoys" }} at {listed(buoys)}. Lift {listed(squares)}, and you can still win."
+    }
+    :lift_dead_end(squares) => {
+      culprit = if buoys.size == 1 { "that buoy" } else { "all of those buoys together" }
+      "No winning border keeps {culprit}. Lift {listed(squares)}, and you can still win."
+    }
     :anchor(square) if is_exact => "The pilot sighs, and points at {square}."
     :anchor(square) => {
       (north_west, south_east) = patch_around(bay, square)

@@ -32,6 +32,12 @@ test "a hint keeps the buoys that are well placed" {
   expect advise(narrows, squares("H2 E3")) == :already_won
 }
 
+test "a dead end blames the layout, and not each of its buoys" {
+  expect give(story[1].bay, squares("B2 H2"), false)
+    .starts_with("No winning border keeps all of those buoys together. Lift B2,")
+  expect give(story[0].bay, squares("B2"), false).starts_with("No winning border keeps that buoy.")
+}
+
 test "a patch holds its square, and stays on the chart" {
   bay = story[each(0..story.size)].bay
   for square, _ in bay.terrain {

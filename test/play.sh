@@ -13,6 +13,6 @@ grep -q 'with 1 bay won' out
 
 # The largest bay, with every buoy badly placed, and the last bay that there's a number for.
 printf 'bay 8\nb2 c2 d2 e2 b3\nhint\nsurvey\nbay 9223372036854775807\nhint\nnext\n' | "$PROGRAM" > out
-grep -q 'No winning border has buoys at B2, C2, D2, E2 and B3' out
+grep -q 'No winning border keeps all of those buoys together. Lift B2, C2, D2, E2' out
 grep -q 'You can win from here' out
 grep -q 'edge of the world' out
