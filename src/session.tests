@@ -73,3 +73,24 @@ test "any line gets a reply that fits the terminal" (lines: List<Text>) {
     expect not reply.is_empty() and reply.lines().all(row => row.char_count() <= 80)
   }
 }
+
+type Verb = anchor | lift | move | why | survey | hint | undo | clear | next | bays | help
+type Nearby = Int where 0 <= it < 10
+
+test "any run of real orders gets replies that fit the terminal" (
+  orders: List<(Verb, Nearby, Nearby)>,
+) {
+  set_time_limit(120s)
+  var session = Session()
+  for (verb, column, row) in orders {
+    square = Square { column, row }
+    operands = match verb {
+      :anchor | :lift | :why | :survey => "{square}"
+      :move => "{session.game.buoys.first() else square} {square}"
+      else => ""
+    }
+
+    reply = session.respond("{verb.name} {operands}")
+    expect not reply.contains("doesn't know") and reply.lines().all(line => line.char_count() <= 80)
+  }
+}
