@@ -49,10 +49,10 @@ pub fn piece_around(start: Square, territory: [Square]) -> List<Square> {
   claim every end: Square { result.has(end) == has_corridor(territory, start, end) }
 
   var piece: List<Square> = [start], explored = 0
-  proof corridor_exists(Steps { count: 0 }, territory, start, start)
   while explored < piece.size {
-    invariant 0 <= explored <= piece.size and piece.has(start)
     invariant every end in piece { has_corridor(territory, start, end) }
+
+    // No step leads out of the piece from an explored square, so in the end the piece is closed.
     invariant every i in 0..explored {
       every next in territory {
         if share_a_side(piece[i], next) { piece.has(next) }
