@@ -1,6 +1,5 @@
 // Draws a bay and its borders. Each square is three characters wide, and there's a row and a
 // column between squares for the borders, which makes a square look about as tall as it's wide.
-import arrays
 import ./bay { Bay, Nation, Terrain }
 import ./ownership { owner }
 import ./protests { protests }
@@ -81,8 +80,10 @@ fn border(a: Nation?, b: Nation?) -> Stroke {
 fn draw_row(drawn: Map<(Int, Int), Tile>, width: Int, row: Int) -> (Text, Text) {
   var above = "", line = ""
   for column in 0..=width {
-    around = [(column - 1, row - 1), (column, row - 1), (column - 1, row), (column, row)]
-    [north_west, north, west, here] = arrays.map(around, place => drawn.get(place) else off_chart)
+    north_west = drawn.get((column - 1, row - 1)) else off_chart
+    north = drawn.get((column, row - 1)) else off_chart
+    west = drawn.get((column - 1, row)) else off_chart
+    here = drawn.get((column, row)) else off_chart
     up = border(north_west.owner, north.owner)
     right = border(north.owner, here.owner)
     down = border(west.owner, here.owner)
