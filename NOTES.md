@@ -12,3 +12,14 @@
 4. Every bay can be won with the buoys that I'm given.
 5. I never have more buoys out than I was given, each is alone on open water, and a refused move changes nothing.
 6. Hints never lie: a square that's ruled out is in no winning layout, and following the hints wins the bay.
+
+## Other rules
+- Nobody owns land. Distances are measured straight over it, but a corridor can't cross it, or a tied square.
+- A buoy can go on any open water that has no flag, even in a neighbor's waters, but not on an oyster bed, the sea gate, the ferry lane or a jetty.
+- Every bay needs all of its buoys.
+- An order that names several squares is one move, which is made, refused or undone as a whole. Buoys are lifted before any are anchored, so `E4 F5` moves the buoy at E4.
+- Orders ignore case and commas. An empty line is `look`, and the end of the input is `quit`.
+- A hint first asks for the buoys that cause incidents to be lifted, and then for as few others as it can.
+- A jetty's protest comes from the neighbor whose flag is nearest to it.
+- Any bay can be visited at any time, and starts with no buoys out. A number always gives the same bay.
+- A bay stays won for the rest of the sitting, even if its buoys are moved. Nothing is saved between runs.
