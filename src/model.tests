@@ -66,6 +66,27 @@ fn erase_piece(edit places: Set<Place>, start: Place) {
   for next in [(x - 1, y), (x + 1, y), (x, y - 1), (x, y + 1)] { erase_piece(edit places, next) }
 }
 
+// The places that have any of these marks, in reading order.
+pub fn Model.marked(self, marks: Str) -> List<Place> {
+  @marks.keys().filter(place => marks.bytes.has(@marks[place]))
+}
+
+pub fn Model.claimed(self, buoys: [Place], marks: Str) -> List<Place> {
+  @marked(marks).filter(place => @owner(buoys, place) == 'R')
+}
+
+pub fn Model.unclaimed(self, buoys: [Place], marks: Str) -> List<Place> {
+  @marked(marks).filter(place => @owner(buoys, place) != 'R')
+}
+
+// The Republic's waters that the rowboat can't reach, in reading order.
+pub fn Model.cut_off(self, buoys: [Place]) -> List<Place> {
+  ours = @claimed(buoys, "R.os=j")
+  var unreached = Set.of(ours)
+  erase_piece(edit unreached, @marked("R")[0])
+  ours.filter(place => unreached.has(place))
+}
+
 pub fn Model.open_water(self) -> List<Place> {
   @marks.keys().filter(place => @marks.get(place) == '.')
 }
