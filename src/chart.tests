@@ -1,4 +1,6 @@
-import ./helpers { at, squares }
+import ./helpers { at, squares, to_place }
+import ./model { Model, Place }
+import ./samples
 
 const cove = Bay.from_sketch("R . . . . . o =\n# # . Y . . . =\n# # s . j . . D", 3)
 
@@ -21,7 +23,61 @@ test "incidents stand out" {
   expect draw(cove, squares("G2")).contains("!=!")
 }
 
+test "a sea gate or an oyster bed that's yours is drawn as yours, even if it's cut off" {
+  expect draw(Bay.from_sketch("R s o . . D o s", 0), [])
+    .contains("┃(R) ~S~ ~O~┃ .   .  [D]  O   S │")
+  expect draw(Bay.from_sketch("R # s o . . . D", 0), []).contains("┃(R)┃▒▒▒┃~S~ ~O~┃")
+}
+
 test "a mark replaces water, but not a flag" {
   marks = Map<Square, Text>.of_pairs([(at("A1"), " + "), (at("B1"), " x ")])
   expect draw(cove, [], marks).contains("┃(R)  x ┃")
+}
+
+fn expected_symbol(plain: Model, buoys: [Place], cut_off: [Place], place: Place) -> Text {
+  nation = plain.owner(buoys, place)
+  match (plain.marks[place], nation == 'R') {
+    ('#', _) => "▒▒▒"
+    ('R', _) => "(R)"
+    ('o', true) => "~O~"
+    ('o', false) => " O "
+    ('s', true) => "~S~"
+    ('s', false) => " S "
+    ('=', true) => "!=!"
+    ('=', false) => "==="
+    ('j', true) => "!#!"
+    ('j', false) => "###"
+    ('.', _) if buoys.has(place) => "(*)"
+    ('.', true) => if cut_off.has(place) { " ? " } else { " ~ " }
+    ('.', false) => if nation is none { " : " } else { " . " }
+    (initial, _) => "[{Char(initial)}]"
+  }
+}
+
+test "every square, and the border on each of its sides, is drawn as the model has it" {
+  (bay, anchored) = samples.story_layout(each(0..samples.count))
+  plain = Model.of(bay)
+  buoys = anchored.map(to_place)
+  cut_off = plain.cut_off(buoys)
+  owners = Map.of(plain.marks.keys(), place => (place, plain.owner(buoys, place) else ' '))
+
+  // The chart leaves off the blanks at the end of a line.
+  picture = draw(bay, anchored).lines().map(line => line.pad_end(80).char_list())
+  for (column, row), nation in owners {
+    (x, y) = (5 + 4 * column, 2 + 2 * row)  // the middle of the square
+    expect picture[y][x - 1..x + 2]
+      == expected_symbol(plain, buoys, cut_off, (column, row)).char_list()
+    for (across, down) in [(-1, 0), (1, 0), (0, -1), (0, 1)] {
+      beyond = owners.get((column + across, row + down)) else ' '
+      is_inland =
+        plain.marks[(column, row)] == '#' and plain.marks.get((column + across, row + down)) == '#'
+      (heavy, light) = if down == 0 { ("┃", "│") } else { ("━", "─") }
+      expect "{picture[y + down][x + 2 * across]}"
+        == if nation == beyond {
+          if is_inland { "▒" } else { " " }
+        } else {
+          if nation == 'R' or beyond == 'R' { heavy } else { light }
+        }
+    }
+  }
 }
