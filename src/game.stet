@@ -21,8 +21,13 @@ pub type Game {
 }
   claim is_legal(@bay, @buoys)
   claim every layout in @earlier_layouts { is_legal(@bay, layout) }
+  claim every method { identical(@bay, old @bay) }
 
-pub fn Game.new(take bay: Bay) -> Game { Game { bay } }
+pub fn Game.new(take bay: Bay) -> Game {
+  claim result.buoys.is_empty() and result.earlier_layouts.is_empty()
+
+  Game { bay }
+}
 
 // Why there's no room for another buoy on this square, however many are left.
 pub fn obstacle(bay: Bay, buoys: [Square], square: Square) -> Refusal? {
@@ -33,19 +38,48 @@ pub fn obstacle(bay: Bay, buoys: [Square], square: Square) -> Refusal? {
   if not bay.is_anchorage(square) or buoys.has(square) { :occupied(square) } else { none }
 }
 
+pub spec fn left_after(buoys: [Square], lifted: [Square]) -> [Square] {
+  buoys.filter(buoy => not lifted.has(buoy))
+}
+
+spec fn is_fair_move(bay: Bay, buoys: [Square], lifted: [Square], anchored: [Square]) -> Bool {
+  lifted.all_distinct(square => square)
+    and anchored.all_distinct(square => square)
+    and lifted.all(square => buoys.has(square))
+    and anchored.all(
+      square => bay.is_anchorage(square) and (lifted.has(square) or not buoys.has(square))
+    )
+    and buoys.size - lifted.size + anchored.size <= bay.buoy_supply
+}
+
 // Lifts some buoys and then anchors some, as one move.
 pub fn Game.move(edit self, lifted: [Square], anchored: [Square]) {
+  claim succeeds == is_fair_move(@bay, old @buoys, lifted, anchored)
+  claim if succeeds { @buoys == left_after(old @buoys, lifted) + anchored }
+
   claim if fails { identical(self, old self) }
+  claim @earlier_layouts
+    == if @buoys == old @buoys { old @earlier_layouts } else { old @earlier_layouts + [old @buoys] }
 
   var layout = copy @buoys
-  for square in lifted {
+  for done, square in lifted {
     invariant is_legal(@bay, layout)
+    invariant is_fair_move(@bay, @buoys, lifted[..done], [])
+    invariant layout == left_after(@buoys, lifted[..done])
+    invariant layout.size == @buoys.size - done
 
-    _ = layout.remove(layout.find(square) else fail Refusal.no_buoy_there(square))
+    at = layout.find(square) else fail Refusal.no_buoy_there(square)
+    proof removing_lifts_one(layout, at)
+    proof lifts_add_up(@buoys, lifted[..done], square)
+    prove lifted[..done] + [square] == lifted[..done + 1]
+    _ = layout.remove(at)
   }
 
-  for square in anchored {
+  spec kept = layout
+  for done, square in anchored {
     invariant is_legal(@bay, layout)
+    invariant is_fair_move(@bay, @buoys, lifted, anchored[..done])
+    invariant layout == kept + anchored[..done]
 
     if obstacle(@bay, layout, square) is some(refusal) { fail refusal }
     if layout.size == @bay.buoy_supply { fail Refusal.too_few_buoys }
@@ -57,6 +91,26 @@ pub fn Game.move(edit self, lifted: [Square], anchored: [Square]) {
 
 // Returns false if there's no move to take back.
 pub fn Game.undo(edit self) -> Bool {
+  claim result == not (old @earlier_layouts).is_empty()
+  claim if result {
+    @earlier_layouts + [@buoys] == old @earlier_layouts
+  } else {
+    identical(self, old self)
+  }
+
   @buoys = @earlier_layouts.pop() else return false
   true
+}
+
+proof fn removing_lifts_one(buoys: [Square], at: Int) {
+  require 0 <= at < buoys.size, buoys.all_distinct(buoy => buoy)
+  claim buoys.without(at) == left_after(buoys, [buoys[at]])
+
+  prove buoys == buoys[..at] + [buoys[at]] + buoys[at + 1..]
+  prove left_after(buoys[..at], [buoys[at]]) == buoys[..at]
+  prove left_after(buoys[at + 1..], [buoys[at]]) == buoys[at + 1..]
+}
+
+proof fn lifts_add_up(buoys: [Square], lifted: [Square], next: Square) {
+  claim left_after(left_after(buoys, lifted), [next]) == left_after(buoys, lifted + [next])
 }
