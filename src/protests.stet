@@ -15,7 +15,7 @@ pub fn Protests.is_empty(self) -> Bool {
 }
 
 // These two name the terrains themselves, so that the claims also check Terrain's table.
-spec fn is_required(bay: Bay, square: Square) -> Bool {
+pub spec fn is_required(bay: Bay, square: Square) -> Bool {
   bay.terrain.get(square) == :oysters or bay.terrain.get(square) == :sea_gate
 }
 
@@ -47,14 +47,18 @@ pub fn protests(bay: Bay, buoys: [Square]) -> Protests {
   }
 }
 
-pub fn wins(bay: Bay, buoys: [Square]) -> Bool {
-  claim result == every square: Square {
+pub spec fn is_winning(bay: Bay, buoys: [Square]) -> Bool {
+  every square: Square {
     if is_ours(bay, buoys, square) {
       not is_forbidden(bay, square) and has_corridor(territory(bay, buoys), bay.rowboat, square)
     } else {
       not is_required(bay, square)
     }
   }
+}
+
+pub fn wins(bay: Bay, buoys: [Square]) -> Bool {
+  claim result == is_winning(bay, buoys)
 
   protests(bay, buoys).is_empty()
 }

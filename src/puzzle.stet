@@ -1,7 +1,5 @@
 // A bay that's known to be winnable. The player is only offered these.
 import ./bay { Bay }
-import ./game { is_legal }
-import ./protests { wins }
 import ./solver
 import ./square { Square }
 
@@ -11,7 +9,7 @@ pub type Puzzle {
   pub readonly bay: Bay,
   pub readonly solution: List<Square>,
 }
-  claim is_legal(@bay, @solution) and wins(@bay, @solution)
+  claim solver.is_solution(@bay, @solution)
 
 // Returns none if the bay can't be won.
 pub fn Puzzle.of(title: Str, briefing: Str, take bay: Bay) -> Puzzle? {

@@ -1,6 +1,7 @@
 import random
 import ./helpers { from_place, squares, to_place }
 import ./model { Model }
+import ./protests { wins }
 
 type Few = Int where 0 <= it <= 3
 
