@@ -95,3 +95,101 @@ proof fn corridor_exists(steps: Steps, territory: [Square], start: Square, end: 
   require can_row(steps.count, territory, start, end)
   claim has_corridor(territory, start, end)
 }
+
+pub spec fn borders(piece: [Square], square: Square) -> Bool {
+  not piece.has(square) and any inside in piece { share_a_side(inside, square) }
+}
+
+// If the piece of `territory` around `stray` is cut off, then a corridor to it through any `other`
+// territory crosses a square that borders it, and that `territory` doesn't have.
+pub proof fn corridor_crosses_gap(
+  territory: [Square],
+  other: [Square],
+  start: Square,
+  stray: Square,
+  exclave: [Square],
+) {
+  require territory.has(stray), not has_corridor(territory, start, stray)
+  require every square: Square {
+    exclave.has(square) == has_corridor(territory, stray, square)
+  }
+
+  require has_corridor(other, start, stray)
+  claim any square in other { borders(exclave, square) and not territory.has(square) }
+
+  corridor_exists(Steps { count: 0 }, territory, start, start)
+  corridor_exists(Steps { count: 0 }, territory, stray, stray)
+  prove every steps: Steps {
+    every end: Square {
+      if can_row(steps.count, territory, stray, end) {
+        territory.has(end) and not has_corridor(territory, start, end)
+      }
+    }
+  } by {
+    stays_cut_off(territory, start, stray, steps.count)
+  }
+
+  prove every inside in exclave {
+    territory.has(inside) and not has_corridor(territory, start, inside)
+  }
+
+  prove every inside in exclave { not share_a_side(inside, start) } by {
+    if share_a_side(inside, start) { corridor_extends(territory, start, start, inside) }
+  }
+
+  prove every inside in exclave {
+    every next in territory {
+      if share_a_side(inside, next) { exclave.has(next) }
+    }
+  } by {
+    corridor_extends(territory, stray, inside, next)
+  }
+
+  prove every steps: Steps {
+    if can_row(steps.count, other, start, stray) {
+      any square in other { borders(exclave, square) }
+    }
+  } by {
+    corridors_enter_by_border(exclave, other, start, steps.count)
+  }
+}
+
+proof fn stays_cut_off(territory: [Square], start: Square, stray: Square, steps: Int) {
+  require territory.has(stray), not has_corridor(territory, start, stray)
+  claim every end: Square {
+    if can_row(steps, territory, stray, end) {
+      territory.has(end) and not has_corridor(territory, start, end)
+    }
+  }
+
+  if steps > 0 {
+    stays_cut_off(territory, start, stray, steps - 1)
+    prove every end: Square {
+      every previous in territory {
+        if has_corridor(territory, start, end) and share_a_side(previous, end) {
+          has_corridor(territory, start, previous)
+        }
+      }
+    } by {
+      corridor_extends(territory, start, end, previous)
+    }
+  }
+}
+
+proof fn corridors_enter_by_border(
+  piece: [Square],
+  territory: [Square],
+  start: Square,
+  steps: Int,
+) {
+  require not piece.has(start), not borders(piece, start)
+  claim every end in piece {
+    if can_row(steps, territory, start, end) {
+      any square in territory { borders(piece, square) }
+    }
+  }
+
+  if steps > 0 {
+    corridors_enter_by_border(piece, territory, start, steps - 1)
+  }
+}

@@ -2,8 +2,10 @@
 //
 // A buoy only ever adds water to the Republic, and what it adds doesn't depend on the others. So a
 // buoy that causes an incident is in no winning layout, and the search only tries safe ones.
+part proofs/solver
+
 import ./bay { Bay }
-import ./corridor { has_corridor, piece_around, share_a_side }
+import ./corridor { borders, corridor_crosses_gap, has_corridor, piece_around, share_a_side }
 import ./game { is_legal }
 import ./ownership { is_ours, territory, would_claim }
 import ./protests { is_forbidden, is_required, is_winning, protests }
@@ -11,6 +13,15 @@ import ./square { Square }
 
 pub spec fn is_solution(bay: Bay, layout: [Square]) -> Bool {
   is_legal(bay, layout) and is_winning(bay, layout)
+}
+
+pub spec fn keeps(layout: [Square], buoys: [Square]) -> Bool {
+  every buoy in buoys { layout.has(buoy) }
+}
+
+// Some legal layout wins, and has all of these buoys in it.
+pub spec fn can_win_with(bay: Bay, buoys: [Square]) -> Bool {
+  any win: List<Square> { is_solution(bay, win) and keeps(win, buoys) }
 }
 
 // The forbidden squares that a buoy at `anchorage` would claim.
@@ -37,11 +48,22 @@ pub proof fn winning_buoys_are_safe(bay: Bay, buoys: [Square], buoy: Square) {
 pub fn complete(bay: Bay, buoys: [Square]) -> List<Square>? {
   require is_legal(bay, buoys)
   claim if result is some(layout) { is_solution(bay, layout) and buoys.is_prefix_of(layout) }
+  claim (result is not none) == can_win_with(bay, buoys)
+  claim if result is some(layout) {
+    every win: List<Square> {
+      if is_solution(bay, win) and keeps(win, buoys) { layout.size <= win.size }
+    }
+  }
 
   so_far = protests(bay, buoys)
   if not so_far.incidents.is_empty() { return none }
   candidates = bay.terrain.keys().filter(square => is_safe(bay, square) and not buoys.has(square))
-  for spare in 0..=bay.buoy_supply - buoys.size {
+  proof wins_add_only_candidates(bay, buoys, candidates)
+  for spare in 0..bay.buoy_supply - buoys.size + 1 {
+    invariant every win: List<Square> {
+      if is_solution(bay, win) and keeps(win, buoys) { buoys.size + spare <= win.size }
+    }
+
     if search(bay, buoys, so_far.unclaimed, candidates, spare) is some(layout) { return layout }
   }
 
@@ -70,19 +92,28 @@ fn search(
     is_solution(bay, layout) and buoys.is_prefix_of(layout) and layout.size <= buoys.size + spare
   }
 
+  claim if result is none {
+    every win: List<Square> { not is_in_reach(bay, win, buoys, candidates, spare) }
+  }
+
   gap = if unclaimed.is_empty() { gap_around_exclave(bay, buoys) else return buoys } else { [] }
+  proof wins_need_a_spare(bay, buoys, candidates, spare, gap + unclaimed)
   if spare == 0 { return none }
 
   // Every win has one of these choices in it.
-  choices = unclaimed
-      .map(square => claimants(bay, candidates, [square]))
-      .min_by(claiming => claiming.size)
-    else claimants(bay, candidates, gap)
-
-  prove every choice in choices { candidates.has(choice) }
+  choices = fewest_claimants(bay, candidates, unclaimed) else claimants(bay, candidates, gap)
+  proof wins_have_a_choice(bay, buoys, candidates, spare, unclaimed, gap, choices)
   var untried = copy candidates
-  for choice in choices {
+  for tried, choice in choices {
     invariant every square in untried { candidates.has(square) }
+
+    // No win has a choice that's been tried, so it loses nothing to leave those out from now on.
+    invariant every win: List<Square> {
+      if is_in_reach(bay, win, buoys, candidates, spare) {
+        is_in_reach(bay, win, buoys, untried, spare)
+          and every i in 0..tried { not win.has(choices[i]) }
+      }
+    }
 
     extended = buoys + [choice]
     proof one_more_is_legal(bay, buoys, choice, extended)
@@ -92,6 +123,17 @@ fn search(
   }
 
   none
+}
+
+// The claimants of whichever target has the fewest, or none if there are no targets.
+fn fewest_claimants(bay: Bay, candidates: [Square], targets: [Square]) -> List<Square>? {
+  claim (result is none) == targets.is_empty()
+  claim if result is some(fewest) {
+    keeps(candidates, fewest)
+      and any target in targets { has_every_claimant(bay, fewest, candidates, target) }
+  }
+
+  targets.map(target => claimants(bay, candidates, [target])).min_by(claiming => claiming.size)
 }
 
 fn claimants(bay: Bay, candidates: [Square], targets: [Square]) -> List<Square> {
@@ -110,19 +152,27 @@ fn gap_around_exclave(bay: Bay, buoys: [Square]) -> List<Square>? {
     has_corridor(territory(bay, buoys), bay.rowboat, square)
   }
 
+  claim if result is some(gap) { wins_gain_one_of(bay, buoys, gap) }
+
   ours = territory(bay, buoys)
   home_waters = piece_around(bay.rowboat, ours)
-  exclave = piece_around(try ours.first_where(square => not home_waters.has(square)), ours)
-  bay.terrain.keys().filter(
+  stray = try ours.first_where(square => not home_waters.has(square))
+  exclave = piece_around(stray, ours)
+  prove every win: List<Square> {
+    if is_winning(bay, win) and keeps(win, buoys) {
+      any square in territory(bay, win) { borders(exclave, square) and not ours.has(square) }
+    }
+  } by {
+    prove is_ours(bay, win, stray)
+    corridor_crosses_gap(ours, territory(bay, win), bay.rowboat, stray, exclave)
+  }
+
+  gap = bay.terrain.keys().filter(
     square => exclave.any(inside => share_a_side(inside, square)) and not exclave.has(square)
   )
-}
+  prove every square: Square {
+    if bay.is_wet(square) and borders(exclave, square) { gap.has(square) }
+  }
 
-proof fn one_more_is_legal(bay: Bay, buoys: [Square], choice: Square, layout: [Square]) {
-  require is_legal(bay, buoys),
-    buoys.size < bay.buoy_supply,
-    bay.is_anchorage(choice),
-    not buoys.has(choice)
-  require layout == buoys + [choice]
-  claim is_legal(bay, layout)
+  gap
 }
