@@ -24,6 +24,13 @@ pub spec fn can_win_with(bay: Bay, buoys: [Square]) -> Bool {
   any win: List<Square> { is_solution(bay, win) and keeps(win, buoys) }
 }
 
+// The layout is a legal win that starts with these buoys, and none that keeps them is shorter.
+pub spec fn is_shortest_win(bay: Bay, layout: [Square], buoys: [Square]) -> Bool {
+  is_solution(bay, layout) and buoys.is_prefix_of(layout) and every win: List<Square> {
+    if is_solution(bay, win) and keeps(win, buoys) { layout.size <= win.size }
+  }
+}
+
 // The forbidden squares that a buoy at `anchorage` would claim.
 pub fn incidents_from(bay: Bay, anchorage: Square) -> List<Square> {
   claim every square: Square {
@@ -46,14 +53,9 @@ pub proof fn winning_buoys_are_safe(bay: Bay, buoys: [Square], buoy: Square) {
 // Returns a winning layout that starts with `buoys` and adds as few as it can, or none if the bay
 // can't be won without lifting one of them.
 pub fn complete(bay: Bay, buoys: [Square]) -> List<Square>? {
-  require is_legal(bay, buoys)
-  claim if result is some(layout) { is_solution(bay, layout) and buoys.is_prefix_of(layout) }
+  proved require is_legal(bay, buoys)
   claim (result is not none) == can_win_with(bay, buoys)
-  claim if result is some(layout) {
-    every win: List<Square> {
-      if is_solution(bay, win) and keeps(win, buoys) { layout.size <= win.size }
-    }
-  }
+  claim if result is some(layout) { is_shortest_win(bay, layout, buoys) }
 
   so_far = protests(bay, buoys)
   if not so_far.incidents.is_empty() { return none }
