@@ -50,6 +50,7 @@ pub fn piece_around(start: Square, territory: [Square]) -> List<Square> {
 
   var piece: List<Square> = [start], explored = 0
   while explored < piece.size {
+    decreases (territory.count(square => not piece.has(square)), piece.size - explored)
     invariant every end in piece { has_corridor(territory, start, end) }
 
     // No step leads out of the piece from an explored square, so in the end the piece is closed.

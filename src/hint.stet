@@ -25,9 +25,9 @@ spec fn wins_lift_at_least(bay: Bay, buoys: [Square], count: Int) -> Bool {
   }
 }
 
-// The bay has to be winnable.
 fn advise(bay: Bay, buoys: [Square]) -> Advice {
-  proved require is_legal(bay, buoys)
+  proved require is_legal(bay, buoys), can_win_with(bay, [])
+  claim terminates
   claim (result is :already_won) == is_winning(bay, buoys)
 
   // The player is asked to lift something just when there's no way to win otherwise.
@@ -82,7 +82,7 @@ fn offenders_among(bay: Bay, buoys: [Square]) -> List<Square> {
 
 // Returns the most buoys that a win can keep, and the shortest win that starts with them.
 fn nearest_win(bay: Bay, buoys: [Square]) -> (List<Square>, List<Square>) {
-  proved require is_legal(bay, buoys)
+  proved require is_legal(bay, buoys), can_win_with(bay, [])
   claim is_subset(result.0, buoys) and is_shortest_win(bay, result.1, result.0)
   claim (result.0.size == buoys.size) == can_win_with(bay, buoys)
   claim wins_lift_at_least(bay, buoys, buoys.size - result.0.size)
@@ -96,6 +96,8 @@ fn nearest_win(bay: Bay, buoys: [Square]) -> (List<Square>, List<Square>) {
     if complete(bay, kept) is some(layout) { return (kept, layout) }
   }
 
+  // This is never reached, since one of the options keeps no buoys at all.
+  prove false by { prove options.has(shared_with(buoys, [])) }
   panic("a bay that's being played can be won from the start")
 }
 
@@ -128,7 +130,7 @@ fn patch_around(bay: Bay, square: Square) -> (Square, Square) {
 }
 
 pub fn give(bay: Bay, buoys: [Square], is_exact: Bool) -> Text {
-  proved require is_legal(bay, buoys)
+  proved require is_legal(bay, buoys), can_win_with(bay, [])
 
   paragraph(match advise(bay, buoys) {
     :already_won => "The bay is won, and the pilot has gone to lunch."

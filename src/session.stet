@@ -26,6 +26,8 @@ pub type Session {
   last_hinted_layout: List<Square>? = none,
   pub readonly is_over: Bool = false,
 }
+  // The bay that's being played is always one that can be won.
+  claim identical(@game.bay, @puzzle.bay)
 
 pub fn Session.new() -> Session { Session { puzzle: story[0], game: Game(story[0].bay) } }
 

@@ -54,6 +54,7 @@ pub proof fn winning_buoys_are_safe(bay: Bay, buoys: [Square], buoy: Square) {
 // can't be won without lifting one of them.
 pub fn complete(bay: Bay, buoys: [Square]) -> List<Square>? {
   proved require is_legal(bay, buoys)
+  claim terminates
   claim (result is not none) == can_win_with(bay, buoys)
   claim if result is some(layout) { is_shortest_win(bay, layout, buoys) }
 
@@ -97,6 +98,8 @@ fn search(
   claim if result is none {
     every win: List<Square> { not is_in_reach(bay, win, buoys, candidates, spare) }
   }
+
+  decreases spare
 
   gap = if unclaimed.is_empty() { gap_around_exclave(bay, buoys) else return buoys } else { [] }
   proof wins_need_a_spare(bay, buoys, candidates, spare, gap + unclaimed)
