@@ -42,7 +42,7 @@ pub spec fn left_after(buoys: [Square], lifted: [Square]) -> [Square] {
   buoys.filter(buoy => not lifted.has(buoy))
 }
 
-spec fn is_fair_move(bay: Bay, buoys: [Square], lifted: [Square], anchored: [Square]) -> Bool {
+pub spec fn is_fair_move(bay: Bay, buoys: [Square], lifted: [Square], anchored: [Square]) -> Bool {
   lifted.all_distinct(square => square)
     and anchored.all_distinct(square => square)
     and lifted.all(square => buoys.has(square))

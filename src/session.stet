@@ -2,10 +2,10 @@
 import ./atlas { story }
 import ./chart
 import ./command { BayNumber }
-import ./game { Game }
+import ./game { Game, is_fair_move, left_after }
 import ./hint
 import ./prose { listed, paragraph }
-import ./protests { wins }
+import ./protests { is_winning, wins }
 import ./puzzle { Puzzle }
 import ./report
 import ./square { Square }
@@ -28,6 +28,15 @@ pub type Session {
 }
   // The bay that's being played is always one that can be won.
   claim identical(@game.bay, @puzzle.bay)
+  // A bay stays won, and only a winning layout in that bay can win it.
+  claim every method {
+    every number in old @bays_won { @bays_won.has(number) }
+  }
+  claim every method {
+    every number in @bays_won {
+      (old @bays_won).has(number) or (number == @number and is_winning(@game.bay, @game.buoys))
+    }
+  }
 
 pub fn Session.new() -> Session { Session { puzzle: story[0], game: Game(story[0].bay) } }
 
@@ -71,6 +80,13 @@ pub fn Session.respond(edit self, line: Str) -> Text {
 }
 
 fn Session.move(edit self, lifted: [Square], anchored: [Square]) -> Text {
+  claim if is_fair_move(@game.bay, old @game.buoys, lifted, anchored) {
+    @game.buoys == left_after(old @game.buoys, lifted) + anchored
+      and (@bays_won.has(@number) or not is_winning(@game.bay, @game.buoys))
+  } else {
+    identical(self, old self)
+  }
+
   @game.move(lifted, anchored) catch reason { return report.refusal(reason) }
   if wins(@game.bay, @game.buoys) { @bays_won.add(@number) }
   @situation()

@@ -55,6 +55,15 @@ test "the story can be played to its end" {
   expect session.play("bays").count(", won") == story.size
 }
 
+test "a bay stays won when its buoys are moved, or it's left and visited again" {
+  var session = Session()
+  reply = session.play("h3; {each("move h3 b2", "lift h3", "clear", "undo", "next; bay 1; b2")}")
+  expect not reply.contains("recognized")
+  expect session.play("bays")
+    .starts_with("1  Independence Cove        1 buoy, won (you are here)\n")
+  expect session.play("quit") == "The Republic ships its oars, with 1 bay won."
+}
+
 test "an uncharted bay counts as won, but not toward the story" {
   var session = Session()
   for number in 9..=16 {
