@@ -9,7 +9,7 @@ pub type Puzzle {
   pub readonly bay: Bay,
   pub readonly solution: List<Square>,
 }
-  claim solver.is_solution(@bay, @solution)
+  claim solver.is_shortest_win(@bay, @solution, [])
 
 // Returns none if the bay can't be won.
 pub fn Puzzle.of(title: Str, briefing: Str, take bay: Bay) -> Puzzle? {
@@ -17,4 +17,10 @@ pub fn Puzzle.of(title: Str, briefing: Str, take bay: Bay) -> Puzzle? {
   Puzzle { title, briefing, bay, solution }
 }
 
-pub fn Puzzle.needs_every_buoy(self) -> Bool { @solution.size == @bay.buoy_supply }
+pub fn Puzzle.needs_every_buoy(self) -> Bool {
+  claim result == every win: List<Square> {
+    if solver.is_solution(@bay, win) { win.size == @bay.buoy_supply }
+  }
+
+  @solution.size == @bay.buoy_supply
+}

@@ -26,8 +26,9 @@ pub type Session {
   last_hinted_layout: List<Square>? = none,
   pub readonly is_over: Bool = false,
 }
-  // The bay that's being played is always one that can be won.
+  // The bay that's being played can always be won, and only with all of its buoys.
   claim identical(@game.bay, @puzzle.bay)
+  claim @puzzle.needs_every_buoy()
   // A bay stays won, and only a winning layout in that bay can win it.
   claim every method {
     every number in old @bays_won { @bays_won.has(number) }
