@@ -1,4 +1,6 @@
-import ./helpers { squares }
+import random
+import ./helpers { named, squares, to_place }
+import ./model { Model, Place }
 
 // Returns the reply to the last of the orders, which have semicolons between them.
 fn Session.play(edit self, orders: Str) -> Text {
@@ -41,6 +43,13 @@ test "a hint is vague until it's asked for again" {
   expect session.play("hint") == "The pilot sighs, and points at H3."
   expect session.play("next; hint").starts_with("You can win from here.")
   expect session.play("h2; hint").starts_with("You can win from here.")
+}
+
+test "the edge of the world leaves the last bay as it was" {
+  var session = Session()
+  before = session.play("bay {Int.max_value()}; b4")
+  expect session.play("next") == "This is the edge of the world."
+  expect session.play("") == before
 }
 
 test "the story can be played to its end" {
@@ -102,4 +111,76 @@ test "any run of real orders gets replies that fit the terminal" (
     reply = session.respond("{verb.name} {operands}")
     expect not reply.contains("doesn't know") and reply.lines().all(line => line.char_count() <= 80)
   }
+}
+
+// What a sitting should remember, by the rules in NOTES.md.
+data Logbook {
+  number: Int = 1,
+  buoys: List<Place> = [],
+  past: List<List<Place>> = [],
+  won: List<Int> = [],
+}
+
+// Returns false if the move is refused.
+fn Logbook.move(edit self, lifted: [Place], anchored: [Place]) -> Bool {
+  bay = story[@number - 1].bay
+  plain = Model.of(bay)
+  layout = @buoys.filter(place => not lifted.has(place)) + anchored
+  is_fair = Set.of(layout).size == layout.size
+    and layout.size == @buoys.size - lifted.size + anchored.size
+    and layout.size <= bay.buoy_supply
+    and layout.all(place => plain.marks.get(place) == '.')
+  if not is_fair { return false }
+  if layout != @buoys { @past.push(@buoys) }
+  @buoys = layout
+  if plain.wins(layout) { @won.push_unique(@number) }
+  true
+}
+
+test "a long sitting goes as its logbook says" {
+  set_time_limit(120s)
+  var rng = random.new(each(0..8)), session = Session(), log = Logbook {}
+  for _ in 0..400 {
+    // With so few squares to choose from, orders often clash, and sometimes win.
+    pool = (story[log.number - 1].solution + squares("B2 E4 F3 Z9")).map(to_place)
+    places = List.filled_by(rng.between(1, 2), _ => pool[rng.below(pool.size)])
+    names = places.map(place => named([place])).join(" ")
+    out = log.buoys
+    (order, is_obeyed) = match rng.below(12) {
+      0..=2 => ("anchor {names}", log.move([], places))
+      3 => ("lift {names}", log.move(places, []))
+      4..=5 => ("move {names}", places.size == 2 and log.move(places[..1], places[1..]))
+      6..=8 => (
+        names,
+        log.move(
+          places.filter(place => out.has(place)),
+          places.filter(place => not out.has(place)),
+        ),
+      )
+      9 => ("clear", log.move(out, []))
+      10 => {
+        earlier = log.past.pop()
+        log.buoys = earlier else out
+        ("undo", earlier is not none)
+      }
+      else => {
+        log = Logbook { number: rng.between(1, 3), won: log.won }
+        ("bay {log.number}", true)
+      }
+    }
+
+    reply = session.respond(order)
+    view = session.respond("look")
+    bay = story[log.number - 1].bay
+    anchored = if log.buoys.is_empty() { "none anchored" } else { named(log.buoys) }
+    expect reply.ends_with(view) == is_obeyed
+    expect view.contains("Buoys: {anchored}, with {bay.buoy_supply - log.buoys.size} in the boat.")
+    expect view.contains("recognized") == Model.of(bay).wins(log.buoys)
+    for index, line in session.respond("bays").lines() {
+      expect line.contains(", won") == log.won.has(index + 1)
+      expect line.contains("you are here") == (log.number == index + 1)
+    }
+  }
+
+  expect not log.won.is_empty() and session.respond("quit").contains("with {log.won.size} bay")
 }
