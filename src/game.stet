@@ -22,6 +22,13 @@ pub type Game {
   claim is_legal(@bay, @buoys)
   claim every layout in @earlier_layouts { is_legal(@bay, layout) }
   claim every method { identical(@bay, old @bay) }
+  // These two don't call is_legal or is_anchorage, so that a slip in either can't go unnoticed.
+  claim @buoys.size <= @bay.buoy_supply and @buoys.all_distinct(buoy => buoy)
+  claim every buoy in @buoys {
+    @bay.terrain.get(buoy) == :water
+      and buoy != @bay.rowboat
+      and not @bay.neighbors.any(flag => flag.square == buoy)
+  }
 
 pub fn Game.new(take bay: Bay) -> Game {
   claim result.buoys.is_empty() and result.earlier_layouts.is_empty()
