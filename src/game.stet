@@ -112,10 +112,6 @@ pub fn Game.undo(edit self) -> Bool {
 proof fn removing_lifts_one(buoys: [Square], at: Int) {
   require 0 <= at < buoys.size, buoys.all_distinct(buoy => buoy)
   claim buoys.without(at) == left_after(buoys, [buoys[at]])
-
-  prove buoys == buoys[..at] + [buoys[at]] + buoys[at + 1..]
-  prove left_after(buoys[..at], [buoys[at]]) == buoys[..at]
-  prove left_after(buoys[at + 1..], [buoys[at]]) == buoys[at + 1..]
 }
 
 proof fn lifts_add_up(buoys: [Square], lifted: [Square], next: Square) {

@@ -61,7 +61,6 @@ fn advise(bay: Bay, buoys: [Square]) -> Advice {
     return :lift_dead_end(lifted)
   }
 
-  proof next_buoy_is_progress(bay, buoys, layout)
   if layout.get(kept.size) is some(next) { :anchor(next) } else { :already_won }
 }
 
@@ -73,9 +72,7 @@ fn offenders_among(bay: Bay, buoys: [Square]) -> List<Square> {
 
   claim result.is_empty() or not (is_winning(bay, buoys) or can_win_with(bay, buoys))
 
-  prove every buoy in buoys { is_safe(bay, buoy) == not causes_incident(bay, buoy) } by {
-    unsafe_is_an_incident(bay, buoy)
-  }
+  prove every buoy in buoys { is_safe(bay, buoy) == not causes_incident(bay, buoy) }
 
   buoys.filter(buoy => not is_safe(bay, buoy))
 }
@@ -89,6 +86,7 @@ fn nearest_win(bay: Bay, buoys: [Square]) -> (List<Square>, List<Square>) {
 
   options = subsets(buoys)
   for tried, kept in options {
+    // Every larger subset has already come to nothing.
     invariant every i in 0..tried { not can_win_with(bay, options[i]) }
 
     proof subset_is_legal(bay, buoys, kept)
@@ -97,7 +95,7 @@ fn nearest_win(bay: Bay, buoys: [Square]) -> (List<Square>, List<Square>) {
   }
 
   // This is never reached, since one of the options keeps no buoys at all.
-  prove false by { prove options.has(shared_with(buoys, [])) }
+  prove false
   panic("a bay that's being played can be won from the start")
 }
 

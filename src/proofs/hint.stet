@@ -16,11 +16,6 @@ proof fn subset_is_legal(bay: Bay, buoys: [Square], kept: [Square]) {
   claim is_legal(bay, kept)
 }
 
-proof fn unsafe_is_an_incident(bay: Bay, buoy: Square) {
-  require bay.is_anchorage(buoy)
-  claim is_safe(bay, buoy) == not causes_incident(bay, buoy)
-}
-
 proof fn lifting_the_rest(
   bay: Bay,
   buoys: [Square],
@@ -38,23 +33,6 @@ proof fn lifting_the_rest(
   prove keeps(layout, left_after(buoys, lifted))
 }
 
-proof fn next_buoy_is_progress(bay: Bay, buoys: List<Square>, layout: List<Square>) {
-  require is_legal(bay, buoys), is_shortest_win(bay, layout, buoys)
-  claim is_winning(bay, buoys) == (layout.size == buoys.size)
-  claim if layout.get(buoys.size) is some(next) {
-    not buoys.has(next) and can_win_with(bay, buoys + [next])
-  }
-
-  prove keeps(buoys, buoys)
-  prove is_solution(bay, buoys) == is_winning(bay, buoys)
-
-  if layout.get(buoys.size) is some(next) {
-    prove keeps(layout, buoys + [next])
-  } else {
-    prove layout == buoys
-  }
-}
-
 // What a win keeps of the buoys is one of the options, and can't be among those that came to
 // nothing.
 proof fn no_win_keeps_more(bay: Bay, buoys: [Square], options: [List<Square>], tried: Int) {
@@ -68,9 +46,5 @@ proof fn no_win_keeps_more(bay: Bay, buoys: [Square], options: [List<Square>], t
     if is_solution(bay, win) {
       buoys.size - options[tried].size <= buoys.count(buoy => not win.has(buoy))
     }
-  } by {
-    prove keeps(win, shared_with(buoys, win))
-    prove can_win_with(bay, shared_with(buoys, win))
-    prove shared_with(buoys, win).size <= options[tried].size
   }
 }

@@ -47,19 +47,6 @@ spec fn has_every_claimant(
   }
 }
 
-proof fn gain_takes_a_claimant(
-  bay: Bay,
-  win: [Square],
-  buoys: [Square],
-  candidates: [Square],
-  target: Square,
-  choices: [Square],
-) {
-  require gains(bay, win, buoys, target), has_every_claimant(bay, choices, candidates, target)
-  require every buoy in win { buoys.has(buoy) or candidates.has(buoy) }
-  claim any choice in choices { win.has(choice) }
-}
-
 spec fn wins_gain_one_of(bay: Bay, buoys: [Square], squares: [Square]) -> Bool {
   every win: List<Square> {
     if is_winning(bay, win) and keeps(win, buoys) {
@@ -126,8 +113,6 @@ proof fn wins_have_a_choice(
       if gains(bay, win, buoys, square) and has_every_claimant(bay, choices, candidates, square) {
         any choice in choices { win.has(choice) }
       }
-    } by {
-      gain_takes_a_claimant(bay, win, buoys, candidates, square, choices)
     }
   }
 }
