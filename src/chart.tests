@@ -81,3 +81,33 @@ test "every square, and the border on each of its sides, is drawn as the model h
     }
   }
 }
+
+// The box-drawing characters that have a line on each side, going by their names in Unicode.
+table Arm | x: Int | y: Int | light: Str                    | heavy: Str {
+  up      | 0      | -1     | "│└┕┘┙├┝┟┢┤┥┧┪┴┵┶┷┼┽┾┿╁╅╆╈╵╽" | "┃┖┗┚┛┞┠┡┣┦┨┩┫┸┹┺┻╀╂╃╄╇╉╊╋╹╿"
+  right   | 1      | 0      | "─┌┎└┖├┞┟┠┬┭┰┱┴┵┸┹┼┽╀╁╂╃╅╉╶╾" | "━┍┏┕┗┝┡┢┣┮┯┲┳┶┷┺┻┾┿╄╆╇╈╊╋╺╼"
+  down    | 0      | 1      | "│┌┍┐┑├┝┞┡┤┥┦┩┬┭┮┯┼┽┾┿╀╃╄╇╷╿" | "┃┎┏┒┓┟┠┢┣┧┨┪┫┰┱┲┳╁╂╅╆╈╉╊╋╻╽"
+  left    | -1     | 0      | "─┐┒┘┚┤┦┧┨┬┮┰┲┴┶┸┺┼┾╀╁╂╄╆╊╴╼" | "━┑┓┙┛┥┩┪┫┭┯┱┳┵┷┹┻┽┿╃╅╇╈╉╋╸╾"
+}
+
+fn Arm.of(self, drawn: Char) -> Stroke {
+  if @heavy.contains("{drawn}") {
+    :heavy
+  } else if @light.contains("{drawn}") {
+    :light
+  } else {
+    :blank
+  }
+}
+
+test "each corner joins the borders that meet there, and no others" {
+  (bay, buoys) = samples.story_layout(each(0..samples.count))
+  picture = draw(bay, buoys).lines().map(line => line.pad_end(80).char_list())
+  for y in 1..=1 + 2 * bay.height by 2 {
+    for x in 3..=3 + 4 * bay.width by 4 {
+      for arm in Arm.all {
+        expect arm.of(picture[y][x]) == arm.of(picture[y + arm.y][x + arm.x])
+      }
+    }
+  }
+}

@@ -4,6 +4,12 @@ expect parse("  ANCHOR e4,\tG2 ") == :anchor(squares("E4 G2"))
 expect parse("e4 f5") == :toggle(squares("E4 F5"))
 expect parse("move e4 to f5") == :move(at("E4"), at("F5"))
 
+test "an order that's one word is known by each of its names" {
+  expect parse(each("", " , ", "look", "map")) == :look
+  expect parse(each("help", "?")) == :help
+  expect parse(each("quit", "exit", "q")) == :quit
+}
+
 test "a line with a mistake isn't taken in part" {
   line = each(
     "anchor",

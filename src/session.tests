@@ -45,6 +45,15 @@ test "a hint is vague until it's asked for again" {
   expect session.play("h2; hint").starts_with("You can win from here.")
 }
 
+test "a number leads to its own bay, with nothing left over from the last one" {
+  number = each(2, 8, 9, 1000, (1 << 32) + 9, Int.max_value())
+  var session = Session()
+  _ = session.play(each("e4; bay {number}", "e4; bay {number - 1}; next"))
+  expected = if number <= 8 { story[number - 1] } else { uncharted.discover(number) }
+  expect session.game.bay == expected.bay and session.game.buoys == []
+  expect session.play("undo") == "There's no move to take back."
+}
+
 test "the edge of the world leaves the last bay as it was" {
   var session = Session()
   before = session.play("bay {Int.max_value()}; b4")
@@ -62,6 +71,7 @@ test "the story can be played to its end" {
   }
 
   expect session.play("bays").count(", won") == story.size
+  expect session.play("bays").ends_with("any number you like.\nYou are in bay 9, Admiral's Cove.")
 }
 
 test "a bay stays won when its buoys are moved, or it's left and visited again" {
