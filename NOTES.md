@@ -18,6 +18,7 @@
 - A buoy can go on any open water that has no flag, even in a neighbor's waters, but not on an oyster bed, the sea gate, the ferry lane or a jetty.
 - Every bay needs all of its buoys.
 - An order that names several squares is one move, which is made, refused or undone as a whole. Buoys are lifted before any are anchored, so `E4 F5` moves the buoy at E4.
+- Buoys are listed in the order that they were anchored. `undo` skips a move that left that list as it was, and goes back no further than your arrival in the bay.
 - Orders ignore case and commas. An empty line is `look`, and the end of the input is `quit`.
 - A hint first asks for the buoys that cause incidents to be lifted, and then for as few others as it can.
 - A jetty's protest comes from the neighbor whose flag is nearest to it.

@@ -49,10 +49,20 @@ Protests:
 **Proved,** for every bay and layout, of the calls that return:
 - Water belongs to the nation with the strictly nearest flag, by exact squared distance. A tie between nations is nobody's.
 - A layout wins exactly when its waters all connect to the rowboat, and hold every required square and no forbidden one.
-- The squares under protest are exactly those that are forbidden but claimed, required but unclaimed, or cut off. Wording and drawing them is only tested.
-- There are never more buoys out than were supplied, each is alone on open water, and a refused move changes nothing. That a legal move is carried out is only tested.
-- A square where a buoy would cause an incident is in no winning layout. Marking those squares on the survey is only tested.
+- The squares under protest are exactly those that are forbidden but claimed, required but unclaimed, or cut off.
+- There are never more buoys out than were supplied, and each is alone on open water.
+- A legal move is carried out exactly, and any other is refused and changes nothing. Undo brings back the layout from before the last move, whenever there is one.
+- A square where a buoy would cause an incident is in no winning layout.
+- The search for a win comes to an end, and misses none. What it finds is legal, wins, keeps the buoys that it was given and adds as few as it can.
+- The bay that you're in can be won, and only with all of its buoys. That's because each bay is solved first: the story's when the program is built, and an invented one on arrival, with unfit drafts thrown away.
+- A hint says that the bay is won just when it is, and asks you to lift something just when no win keeps all of your buoys. It picks exactly the buoys that cause incidents, or if there are none, as few as will let you win. A square that it points at is free, and is in a win with all of your buoys.
+- A move that wins a bay marks it as won. Only a winning layout in that bay can do so, and it stays won for the sitting.
 
-**Checked each time:** a bay is solved with its own buoys before it can be offered, when the program is built for the story, and on arrival for an invented bay. Each solution behind a hint is checked against the rules in the same way.
+**The proofs stop** short of the text, both what's typed and what's printed. They don't say how long anything takes, and indexes and sums are still guarded at run time.
 
-**Only tested:** that the search finds a win whenever there is one (against trying every layout on small bays), and so that a hint's "no winning border" is true. Also that following the hints wins, that inventing a bay comes to an end, and the reading of orders.
+**Only tested:**
+- The chart, the protests' wording, `survey` and `why`. These are compared with a plain model of the rules, on 200 layouts in the story's bays.
+- That a hint's words name the squares that it picked, that its rough patch holds the exact square, and that following one hint after another wins.
+- That a typed order makes the right move or sails to the right bay, and what `bays` and a refusal say. Long sittings are compared with a plain logbook.
+- That a number gives the bay that it always has. Bays 1 to 109 and four far-off ones are pinned.
+- That inventing a bay comes to an end.
