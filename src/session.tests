@@ -29,6 +29,12 @@ test "a refusal says why" {
   expect session.play("e4; d4").starts_with("There aren't enough buoys")
 }
 
+test "an order that names a square twice is refused for that reason" {
+  var session = Session()
+  orders = each("e4; lift e4 e4", "e4; e4 e4", "anchor e4 e4", "e4 e4", "next; anchor e4 d4 e4")
+  expect session.play(orders) == "That order names E4 twice."
+}
+
 test "questions are answered for the buoys that are out" {
   var session = Session()
   expect session.play("e3; why f3").starts_with("F3 belongs to the Republic of Rowboat.")
