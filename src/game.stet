@@ -59,12 +59,36 @@ pub spec fn is_fair_move(bay: Bay, buoys: [Square], lifted: [Square], anchored: 
     and buoys.size - lifted.size + anchored.size <= bay.buoy_supply
 }
 
+// Whether a reason for refusing a move is true of the `buoys` that the player can see, and of the
+// order that they gave. It doesn't call is_anchorage, so that can't turn a legal move away
+// unnoticed.
+spec fn is_true_reason(
+  reason: Refusal,
+  bay: Bay,
+  buoys: [Square],
+  lifted: [Square],
+  anchored: [Square],
+) -> Bool {
+  match reason {
+    :off_the_chart(square) => anchored.has(square) and not bay.terrain.has(square)
+    :not_open_water(square, terrain) =>
+      anchored.has(square) and bay.terrain.get(square) == terrain and terrain != :water
+    :occupied(square) => anchored.has(square)
+      and (square == bay.rowboat
+        or bay.neighbors.any(flag => flag.square == square)
+        or (buoys.has(square) and not lifted.has(square)))
+    :no_buoy_there(square) => lifted.has(square) and not buoys.has(square)
+    :too_few_buoys => buoys.size - lifted.size + anchored.size > bay.buoy_supply
+  }
+}
+
 // Lifts some buoys and then anchors some, as one move.
 pub fn Game.move(edit self, lifted: [Square], anchored: [Square]) {
   claim succeeds == is_fair_move(@bay, old @buoys, lifted, anchored)
   claim if succeeds { @buoys == left_after(old @buoys, lifted) + anchored }
 
   claim if fails { identical(self, old self) }
+  claim if fails Refusal(reason) { is_true_reason(reason, @bay, old @buoys, lifted, anchored) }
   claim @earlier_layouts
     == if @buoys == old @buoys { old @earlier_layouts } else { old @earlier_layouts + [old @buoys] }
 
