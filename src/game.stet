@@ -7,6 +7,7 @@ pub type Refusal =
   | not_open_water(Square, Terrain)
   | occupied(Square)
   | no_buoy_there(Square)
+  | named_twice(Square)
   | too_few_buoys
 
 pub fn is_legal(bay: Bay, buoys: [Square]) -> Bool {
@@ -78,6 +79,8 @@ spec fn is_true_reason(
         or bay.neighbors.any(flag => flag.square == square)
         or (buoys.has(square) and not lifted.has(square)))
     :no_buoy_there(square) => lifted.has(square) and not buoys.has(square)
+    :named_twice(square) =>
+      lifted.count(other => other == square) > 1 or anchored.count(other => other == square) > 1
     :too_few_buoys => buoys.size - lifted.size + anchored.size > bay.buoy_supply
   }
 }
@@ -99,6 +102,7 @@ pub fn Game.move(edit self, lifted: [Square], anchored: [Square]) {
     invariant layout == left_after(@buoys, lifted[..done])
     invariant layout.size == @buoys.size - done
 
+    if lifted[..done].has(square) { fail Refusal.named_twice(square) }
     at = layout.find(square) else fail Refusal.no_buoy_there(square)
     proof removing_lifts_one(layout, at)
     proof lifts_add_up(@buoys, lifted[..done], square)
@@ -112,6 +116,7 @@ pub fn Game.move(edit self, lifted: [Square], anchored: [Square]) {
     invariant is_fair_move(@bay, @buoys, lifted, anchored[..done])
     invariant layout == kept + anchored[..done]
 
+    if anchored[..done].has(square) { fail Refusal.named_twice(square) }
     if obstacle(@bay, layout, square) is some(refusal) { fail refusal }
     if layout.size == @bay.buoy_supply { fail Refusal.too_few_buoys }
     layout.push(square)

@@ -18,7 +18,8 @@ test "buoys are anchored, moved, lifted and taken back" {
 test "a buoy needs open water to itself" {
   var game = Game(cove)
   expect game.move([], [at(each("A2", "B2", "C2", "D2", "E2"))]) fails :not_open_water(_, _)
-  expect game.move([], squares(each("A1", "E1", "B1 B1"))) fails :occupied(_)
+  expect game.move([], squares(each("A1", "E1"))) fails :occupied(_)
+  expect game.move([], squares("B1 B1")) fails :named_twice(_)
   expect game.move([], squares(each("F1", "A3"))) fails :off_the_chart(_)
 }
 

@@ -79,6 +79,7 @@ pub fn refusal(reason: Refusal) -> Text {
     :not_open_water(square, terrain) => "A buoy needs open water, and {square} is {terrain.title}."
     :occupied(square) => "There's already a flag at {square}."
     :no_buoy_there(square) => "You have no buoy at {square}."
+    :named_twice(square) => "That order names {square} twice."
     :too_few_buoys => "There aren't enough buoys left in the boat. Lift one, or move one."
   }
 }
