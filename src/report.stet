@@ -69,7 +69,7 @@ pub fn allegiance(bay: Bay, buoys: [Square], square: Square) -> Text {
 // A jetty is kept by the neighbor whose flag is nearest to it.
 fn jetty_keeper(bay: Bay, jetty: Square) -> Text {
   flag = bay.neighbors.min_by(neighbor => neighbor.square.squared_distance(jetty))
-    else return "Harbormaster"
+    else panic("a bay with a jetty can only be won if it has a neighbor")
   flag.nation.title
 }
 
