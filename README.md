@@ -51,7 +51,8 @@ Protests:
 - A layout wins exactly when its waters all connect to the rowboat, and hold every required square and no forbidden one.
 - The squares under protest are exactly those that are forbidden but claimed, required but unclaimed, or cut off.
 - There are never more buoys out than were supplied, and each is alone on open water.
-- A legal move is carried out exactly, and any other is refused and changes nothing. Undo brings back the layout from before the last move, whenever there is one.
+- A legal move is carried out exactly, and any other is refused, for a reason that's true, and changes nothing.
+- Undo brings back the layout from before the last move that changed it, as far back as your arrival in the bay.
 - A square where a buoy would cause an incident is in no winning layout.
 - The search for a win comes to an end, and misses none. What it finds is legal, wins, keeps the buoys that it was given and adds as few as it can.
 - The bay that you're in can be won, and only with all of its buoys. That's because each bay is solved first: the story's when the program is built, and an invented one on arrival, with unfit drafts thrown away.
@@ -63,6 +64,6 @@ Protests:
 **Only tested:**
 - The chart, the protests' wording, `survey` and `why`. These are compared with a plain model of the rules, on 200 layouts in the story's bays.
 - That a hint's words name the squares that it picked, that its rough patch holds the exact square, and that following one hint after another wins.
-- That a typed order makes the right move or sails to the right bay, and what `bays` and a refusal say. Long sittings are compared with a plain logbook.
+- That a typed order makes the right move or sails to the right bay, what `bays` says, and how a refusal is worded. Long sittings are compared with a plain logbook.
 - That a number gives the bay that it always has. Bays 1 to 109 and four far-off ones are pinned.
-- That inventing a bay comes to an end.
+- That inventing a bay comes to an end, and gives one with a sea gate, oyster beds and a ferry lane. Only the pinned bays check what's in it.
