@@ -18,28 +18,36 @@ const rules = """
   sea gate, hold no ferry lane or jetty, and are in one piece, side to side.
   """
 
+// A bay's puzzle, and how far the player has got with it.
+type Station { puzzle: Puzzle, game: Game }
+  // A bay that's being played can always be won, and only with all of its buoys.
+  claim identical(@game.bay, @puzzle.bay)
+  claim @puzzle.needs_every_buoy()
+
+fn Station.new(number: BayNumber) -> Station {
+  puzzle = story.get(number - 1) else uncharted.discover(number)
+  Station { puzzle, game: Game(puzzle.bay) }
+}
+
 pub type Session {
   number: BayNumber = 1,
-  puzzle: Puzzle,
-  game: Game,
+  here: Station,
   bays_won: Set<Int> = Set(),
   last_hinted_layout: List<Square>? = none,
   pub readonly is_over: Bool = false,
 }
-  // The bay that's being played can always be won, and only with all of its buoys.
-  claim identical(@game.bay, @puzzle.bay)
-  claim @puzzle.needs_every_buoy()
   // A bay stays won, and only a winning layout in that bay can win it.
   claim every method {
     every number in old @bays_won { @bays_won.has(number) }
   }
   claim every method {
     every number in @bays_won {
-      (old @bays_won).has(number) or (number == @number and is_winning(@game.bay, @game.buoys))
+      (old @bays_won).has(number)
+        or (number == @number and is_winning(@here.game.bay, @here.game.buoys))
     }
   }
 
-pub fn Session.new() -> Session { Session { puzzle: story[0], game: Game(story[0].bay) } }
+pub fn Session.new() -> Session { Session { here: Station(1) } }
 
 pub fn Session.welcome(self) -> Text {
   invitation = "Type a square, such as E4, to anchor a buoy there. Type help for the rest."
@@ -53,7 +61,7 @@ fn Session.farewell(self) -> Text {
 pub fn Session.respond(edit self, line: Str) -> Text {
   order =
     command.parse(line) else return "The crew doesn't know that order. Type help for the list."
-  buoys = @game.buoys
+  buoys = @here.game.buoys
   match order {
     :toggle(squares) => @move(
       squares.filter(square => buoys.has(square)),
@@ -63,11 +71,11 @@ pub fn Session.respond(edit self, line: Str) -> Text {
     :lift(squares) => @move(squares, [])
     :move(from, to) => @move([from], [to])
     :clear => @move(buoys, [])
-    :undo => if @game.undo() { @situation() } else { "There's no move to take back." }
+    :undo => if @here.game.undo() { @situation() } else { "There's no move to take back." }
     :look => @situation()
-    :survey(none) => survey.whole_bay(@game.bay, buoys)
-    :survey(some(target)) => survey.approaches(@game.bay, buoys, target)
-    :why(square) => survey.explain(@game.bay, buoys, square)
+    :survey(none) => survey.whole_bay(@here.game.bay, buoys)
+    :survey(some(target)) => survey.approaches(@here.game.bay, buoys, target)
+    :why(square) => survey.explain(@here.game.bay, buoys, square)
     :hint => @ask_pilot()
     :bays => @list_bays()
     :sail_to(number) => @sail_to(number)
@@ -81,47 +89,46 @@ pub fn Session.respond(edit self, line: Str) -> Text {
 }
 
 fn Session.move(edit self, lifted: [Square], anchored: [Square]) -> Text {
-  claim if is_fair_move(@game.bay, old @game.buoys, lifted, anchored) {
-    @game.buoys == left_after(old @game.buoys, lifted) + anchored
-      and (@bays_won.has(@number) or not is_winning(@game.bay, @game.buoys))
+  claim if is_fair_move(@here.game.bay, old @here.game.buoys, lifted, anchored) {
+    @here.game.buoys == left_after(old @here.game.buoys, lifted) + anchored
+      and (@bays_won.has(@number) or not is_winning(@here.game.bay, @here.game.buoys))
   } else {
     identical(self, old self)
   }
 
-  @game.move(lifted, anchored) catch reason { return report.refusal(reason) }
-  if wins(@game.bay, @game.buoys) { @bays_won.add(@number) }
+  @here.game.move(lifted, anchored) catch reason { return report.refusal(reason) }
+  if wins(@here.game.bay, @here.game.buoys) { @bays_won.add(@number) }
   @situation()
 }
 
 // Asking twice about the same layout gets the exact square.
 fn Session.ask_pilot(edit self) -> Text {
-  is_exact = @last_hinted_layout == @game.buoys
-  @last_hinted_layout = @game.buoys
-  hint.give(@game.bay, @game.buoys, is_exact)
+  is_exact = @last_hinted_layout == @here.game.buoys
+  @last_hinted_layout = @here.game.buoys
+  hint.give(@here.game.bay, @here.game.buoys, is_exact)
 }
 
 fn Session.sail_to(edit self, number: BayNumber) -> Text {
-  @puzzle = story.get(number - 1) else uncharted.discover(number)
+  @here = Station(number)
   @number = number
   @last_hinted_layout = none
-  @game = Game(@puzzle.bay)
   @arrival()
 }
 
 fn Session.arrival(self) -> Text {
-  "Bay {@number}: {@puzzle.title}\n{paragraph(@puzzle.briefing)}\n\n{@situation()}"
+  "Bay {@number}: {@here.puzzle.title}\n{paragraph(@here.puzzle.briefing)}\n\n{@situation()}"
 }
 
 fn Session.situation(self) -> Text {
-  text = report.situation(@game.bay, @game.buoys)
-  if not wins(@game.bay, @game.buoys) { return text }
+  text = report.situation(@here.game.bay, @here.game.buoys)
+  if not wins(@here.game.bay, @here.game.buoys) { return text }
   finale = if @bays_won.count(number => number <= story.size) == story.size {
     "With every charted bay won, the Republic has a seat at the United Nations.\nIt is asked to leave its oars outside.\n"
   } else {
     ""
   }
 
-  "{text}\n\n*** The Republic is recognized in {@puzzle.title}! ***\n{finale}Type next to sail on."
+  "{text}\n\n*** The Republic is recognized in {@here.puzzle.title}! ***\n{finale}Type next to sail on."
 }
 
 fn Session.list_bays(self) -> Text {
@@ -140,6 +147,9 @@ fn Session.list_bays(self) -> Text {
     lines.push(paragraph("Of those, you have won {listed(discoveries)}."))
   }
 
-  if @number > story.size { lines.push("You are in bay {@number}, {@puzzle.title}.") }
+  if @number > story.size {
+    lines.push("You are in bay {@number}, {@here.puzzle.title}.")
+  }
+
   lines.join("\n")
 }

@@ -12,11 +12,11 @@ fn Session.play(edit self, orders: Str) -> Text {
 test "a bare square anchors or lifts, and two of them can move a buoy" {
   var session = Session()
   _ = session.play("e4; e4 f4")
-  expect session.game.buoys == squares("F4")
+  expect session.here.game.buoys == squares("F4")
   _ = session.play("f4")
-  expect session.game.buoys == []
+  expect session.here.game.buoys == []
   _ = session.play("anchor e4; move e4 d4; clear; undo")
-  expect session.game.buoys == squares("D4")
+  expect session.here.game.buoys == squares("D4")
 }
 
 test "a refusal says why" {
@@ -40,7 +40,7 @@ test "questions are answered for the buoys that are out" {
   expect session.play("e3; why f3").starts_with("F3 belongs to the Republic of Rowboat.")
   expect session.play("survey i4").ends_with("would claim I4.")
   expect session.play("survey").contains("(*)")
-  expect session.game.buoys == squares("E3")
+  expect session.here.game.buoys == squares("E3")
 }
 
 test "a hint is vague until it's asked for again" {
@@ -56,7 +56,7 @@ test "a number leads to its own bay, with nothing left over from the last one" {
   var session = Session()
   _ = session.play(each("e4; bay {number}", "e4; bay {number - 1}; next"))
   expected = if number <= 8 { story[number - 1] } else { uncharted.discover(number) }
-  expect session.game.bay == expected.bay and session.game.buoys == []
+  expect session.here.game.bay == expected.bay and session.here.game.buoys == []
   expect session.play("undo") == "There's no move to take back."
 }
 
@@ -120,7 +120,7 @@ test "any run of real orders gets replies that fit the terminal" (
     square = Square { column, row }
     operands = match verb {
       :anchor | :lift | :why | :survey => "{square}"
-      :move => "{session.game.buoys.first() else square} {square}"
+      :move => "{session.here.game.buoys.first() else square} {square}"
       else => ""
     }
 
