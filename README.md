@@ -35,13 +35,13 @@ Protests:
 | Order | What it does |
 |-|-|
 | `anchor E4`, `move E4 F5`, `lift F5` | Handles the buoys. A bare `E4` anchors one, or lifts the one that's there |
-| `undo`, `clear` | Takes back the last move, or lifts every buoy |
+| `undo`, `clear` | Takes back the last move in this bay, or lifts every buoy |
 | `look` | Draws the borders and lists the protests |
 | `survey` | Marks where a buoy could go, and where it would cause an incident |
 | `survey F3` | Marks just the places from which a buoy would claim F3 |
 | `why F3` | Shows the squared distances that decide F3, and for a free square, what a buoy there would do |
 | `hint` | Says what to lift, or roughly where to anchor next. Ask again for the exact square |
-| `bays`, `bay 3`, `next` | Lists the bays, or sails to another |
+| `bays`, `bay 3`, `next` | Lists the bays, or sails to another. Each keeps its buoys and its moves to undo until you quit |
 | `help`, `quit` | Shows the rules and the chart's legend, or leaves |
 
 ## How far it's checked

@@ -32,6 +32,7 @@ fn Station.new(number: BayNumber) -> Station {
 pub type Session {
   number: BayNumber = 1,
   here: Station,
+  elsewhere: Map<Int, Station> = Map(),  // the other bays that have been visited
   bays_won: Set<Int> = Set(),
   last_hinted_layout: List<Square>? = none,
   pub readonly is_over: Bool = false,
@@ -46,6 +47,19 @@ pub type Session {
         or (number == @number and is_winning(@here.game.bay, @here.game.buoys))
     }
   }
+  // Nothing that's done in one bay touches the buoys or the moves to undo in another.
+  claim every method {
+    every number: Int { number == old @number or is_kept(number, old self, self) }
+  }
+
+spec fn Session.station(self, number: Int) -> Station? {
+  if number == @number { @here } else { @elsewhere.get(number) }
+}
+
+// Whether a bay, if it had been visited, is just as it was.
+spec fn is_kept(number: Int, before: Session, after: Session) -> Bool {
+  before.station(number) is none or identical(after.station(number), before.station(number))
+}
 
 pub fn Session.new() -> Session { Session { here: Station(1) } }
 
@@ -109,8 +123,18 @@ fn Session.ask_pilot(edit self) -> Text {
 }
 
 fn Session.sail_to(edit self, number: BayNumber) -> Text {
-  @here = Station(number)
-  @number = number
+  claim @number == number and @last_hinted_layout is none
+
+  // Sailing changes no bay, not even the one that's left, and a first visit starts afresh.
+  claim every visited: Int { is_kept(visited, old self, self) }
+  claim if (old self).station(number) is none { identical(@here.game, Game(@here.puzzle.bay)) }
+
+  if number != @number {
+    destination = @elsewhere.swap_remove(number) else Station(number)
+    @elsewhere[@number] = replace(edit @here, destination)
+    @number = number
+  }
+
   @last_hinted_layout = none
   @arrival()
 }

@@ -9,6 +9,17 @@ fn Session.play(edit self, orders: Str) -> Text {
   reply
 }
 
+// Returns the gist of each reply: its line about the buoys, or all of it if there's no such line.
+fn Session.gists(edit self, orders: Str) -> List<Text> {
+  var gists = List<Text>()
+  for order in orders.split(';') {
+    reply = @respond(order)
+    gists.push(reply.lines().first_where(line => line.starts_with("Buoys: ")) else reply)
+  }
+
+  gists
+}
+
 test "a bare square anchors or lifts, and two of them can move a buoy" {
   var session = Session()
   _ = session.play("e4; e4 f4")
@@ -58,6 +69,54 @@ test "a number leads to its own bay, with nothing left over from the last one" {
   expected = if number <= 8 { story[number - 1] } else { uncharted.discover(number) }
   expect session.here.game.bay == expected.bay and session.here.game.buoys == []
   expect session.play("undo") == "There's no move to take back."
+}
+
+test "each bay keeps its buoys, their order and its own moves to undo" {
+  var session = Session()
+  _ = session.play("bay 2; d3; c3")
+  expect session.gists("next; undo; g5; bay 2; bay 2; undo; undo; undo; next") == [
+    "Buoys: none anchored, with 2 in the boat.",
+    "There's no move to take back.",
+    "Buoys: G5, with 1 in the boat.",
+    "Buoys: D3 and C3, with 0 in the boat.",
+    "Buoys: D3 and C3, with 0 in the boat.",
+    "Buoys: D3, with 1 in the boat.",
+    "Buoys: none anchored, with 2 in the boat.",
+    "There's no move to take back.",
+    "Buoys: G5, with 1 in the boat.",
+  ]
+}
+
+test "an invented bay keeps its buoys too" {
+  var session = Session()
+  _ = session.play("bay 9; k7 f5")
+  expect session.gists("bay 10; bay 9; h7; bay 8; next; undo; quit") == [
+    "Buoys: none anchored, with 3 in the boat.",
+    "Buoys: K7 and F5, with 1 in the boat.",
+    "Buoys: K7, F5 and H7, with 0 in the boat.",
+    "Buoys: none anchored, with 5 in the boat.",
+    "Buoys: K7, F5 and H7, with 0 in the boat.",
+    "Buoys: K7 and F5, with 1 in the boat.",
+    "The Republic ships its oars, with 1 bay won.",
+  ]
+}
+
+test "arriving prints the heading, the briefing and what look would, with any recognition" {
+  var session = Session()
+  heading = "Bay 1: Independence Cove\n{paragraph(story[0].briefing)}\n\n"
+  won = session.play("h3")
+  expect won.contains("recognized in Independence Cove")
+  expect session.play(each("next; bay 1", "bay 1")) == heading + won
+  cleared = session.play("clear")
+  expect session.play("next; bay 1") == heading + cleared and not cleared.contains("recognized")
+  expect session.play("undo") == won
+}
+
+test "the first hint after any arrival is vague" {
+  var session = Session()
+  vague = session.play("bay 2; h2; hint")
+  expect session.play("{each("bay 2", "bay 1; next", "next; hint; bay 2")}; hint") == vague
+  expect session.play("hint") == "The pilot sighs, and points at E3."
 }
 
 test "the edge of the world leaves the last bay as it was" {
@@ -135,6 +194,17 @@ data Logbook {
   buoys: List<Place> = [],
   past: List<List<Place>> = [],
   won: List<Int> = [],
+  departures: List<Departure> = [],
+}
+
+data Departure { number: Int, buoys: List<Place> = [], past: List<List<Place>> = [] }
+
+fn Logbook.sail_to(edit self, number: Int) {
+  @departures.push(Departure { number: @number, buoys: @buoys, past: @past })
+  latest = @departures.last_where(entry => entry.number == number) else Departure { number }
+  @number = number
+  @buoys = latest.buoys
+  @past = latest.past
 }
 
 // Returns false if the move is refused.
@@ -180,8 +250,9 @@ test "a long sitting goes as its logbook says" {
         ("undo", earlier is not none)
       }
       else => {
-        log = Logbook { number: rng.between(1, 3), won: log.won }
-        ("bay {log.number}", true)
+        from = log.number
+        log.sail_to(rng.between(1, 3))
+        (if log.number == from + 1 and rng.chance(0.5) { "next" } else { "bay {log.number}" }, true)
       }
     }
 

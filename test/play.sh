@@ -16,3 +16,11 @@ printf 'bay 8\nb2 c2 d2 e2 b3\nhint\nsurvey\nbay 9223372036854775807\nhint\nnext
 grep -q 'No winning border keeps all of those buoys together. Lift B2, C2, D2, E2' out
 grep -q 'You can win from here' out
 grep -q 'edge of the world' out
+
+# A bay with 2,000 moves to undo is left and visited 1,000 times, and then they're all undone.
+{
+  yes e4 | head -n 2000
+  yes 'next;bay 1' | head -n 1000 | tr ';' '\n'
+  yes undo | head -n 2001
+} | "$PROGRAM" > out
+test "$(grep -c 'no move to take back' out)" = 1
