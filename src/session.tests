@@ -30,6 +30,17 @@ test "a bare square anchors or lifts, and two of them can move a buoy" {
   expect session.here.game.buoys == squares("D4")
 }
 
+test "a list of squares can have an and in it, as a hint's does" {
+  var session = Session()
+  expect session.play("bay 2; f4 g4; hint").starts_with("Lift F4 and G4.")
+  expect session.gists("Lift F4 and G4; anchor c3, AND d3; c3, d3 and h2; undo") == [
+    "Buoys: none anchored, with 2 in the boat.",
+    "Buoys: C3 and D3, with 0 in the boat.",
+    "Buoys: H2, with 1 in the boat.",
+    "Buoys: C3 and D3, with 0 in the boat.",
+  ]
+}
+
 test "a refusal says why" {
   var session = Session()
   expect session.play("undo") == "There's no move to take back."
