@@ -1,4 +1,5 @@
 import ./helpers { at, squares }
+import ./prose { listed }
 
 expect parse("  ANCHOR e4,\tG2 ") == :anchor(squares("E4 G2"))
 expect parse("e4 f5") == :toggle(squares("E4 F5"))
@@ -8,6 +9,13 @@ test "an order that's one word is known by each of its names" {
   expect parse(each("", " , ", "look", "map")) == :look
   expect parse(each("help", "?")) == :help
   expect parse(each("quit", "exit", "q")) == :quit
+}
+
+test "any list of squares that the game prints can be typed back" (first: Square, rest: [Square]) {
+  all = [first] + rest
+  expect parse("Lift {listed(all)}") == :lift(all)
+  expect parse("anchor {listed(all)}") == :anchor(all)
+  expect parse(listed(all)) == :toggle(all)
 }
 
 test "a line with a mistake isn't taken in part" {

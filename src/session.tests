@@ -1,5 +1,5 @@
 import random
-import ./helpers { named, squares, to_place }
+import ./helpers { named, squares, to_place, unwrapped }
 import ./model { Model, Place }
 
 // Returns the reply to the last of the orders, which have semicolons between them.
@@ -71,6 +71,27 @@ test "a hint is vague until it's asked for again" {
   expect session.play("hint") == "The pilot sighs, and points at H3."
   expect session.play("next; hint").starts_with("You can win from here.")
   expect session.play("h2; hint").starts_with("You can win from here.")
+}
+
+test "typing lift and a hint's list lifts exactly the buoys that it names" {
+  set_time_limit(120s)
+  var session = Session(), rng = random.new(each(0..6))
+  _ = session.play("bay {each(1..=10)}")
+  bay = session.here.game.bay
+  layout = rng.sample(Model.of(bay).open_water(), bay.buoy_supply)
+  _ = session.play(layout.map(place => named([place])).join(" "))
+
+  // One hint may be for incidents, and another for a dead end.
+  for _ in 0..2 {
+    advice = unwrapped(session.play("hint"))
+    (_, some(rest)) = advice.cut_text("Lift ") else return
+    list = rest.cut('.').0.trim_suffix(", and you can still win")
+    lifted = squares(list.replace(",", "").replace(" and ", " "))
+    out = session.here.game.buoys
+    _ = session.play("lift {list}")
+    expect session.here.game.buoys == out.filter(buoy => not lifted.has(buoy))
+    expect session.here.game.buoys.size == out.size - lifted.size
+  }
 }
 
 test "a number leads to its own bay, with nothing left over from the last one" {
