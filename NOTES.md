@@ -11,6 +11,7 @@
 5. I never have more buoys out than I was given, each is alone on open water, and a refused move changes nothing. The reason that I'm given for it is true.
 6. Hints never lie: a square that's ruled out is in no winning layout, and following the hints wins the bay.
 7. When I come back to a bay, my buoys and the moves that I can undo are just as I left them, whatever I did elsewhere.
+8. I can type `lift` and a hint's list of buoys, as the hint words it, and exactly those are lifted.
 
 ## Other rules
 - A nation's own flags don't tie. Only a tie between different nations leaves water to nobody.
@@ -23,6 +24,7 @@
 - Buoys are listed in the order that they were anchored. `undo` skips a move that left that list as it was.
 - Sailing isn't a move. `undo` takes back the last move made in this bay, even on an earlier visit, and never sails.
 - Orders ignore case and commas. An empty line is `look`, and the end of the input is `quit`.
+- In a list of squares, after `anchor`, after `lift` or bare, one `and` between any two squares is ignored. Anywhere else it makes the order unknown.
 - A hint first asks for the buoys that cause incidents to be lifted, and then for as few others as it can.
 - A jetty's protest comes from the neighbor whose flag is nearest to it.
 - Any bay can be visited at any time, and only a first visit starts with no buoys out. A number always gives the same bay.

@@ -61,8 +61,13 @@ pub fn parse(line: Str) -> Command? {
   }
 }
 
+// One "and" may come between any two squares, as it does in the lists that the game prints.
 fn parse_squares(words: [Str]) -> List<Square>? {
   var squares = List<Square>()
-  for word in words { squares.push(try Square.parse(word)) }
+  for i, word in words {
+    if word == "and" and 0 < i < words.size - 1 and words[i - 1] != "and" { continue }
+    squares.push(try Square.parse(word))
+  }
+
   squares
 }

@@ -18,6 +18,29 @@ test "any list of squares that the game prints can be typed back" (first: Square
   expect parse(listed(all)) == :toggle(all)
 }
 
+test "one and between two squares is ignored" {
+  list = each("e4 and f5 and g6", "e4 AND f5 g6", "e4,f5,And,g6")
+  expect parse(list) == :toggle(squares("E4 F5 G6"))
+}
+
+test "an and anywhere else isn't understood" {
+  line = each(
+    "lift and f4",
+    "anchor and f4",
+    "and f4",
+    "f4 and",
+    "f4 and,",
+    "f4 and and g4",
+    "f4 and, and g4",
+    "f4 and lift g4",
+    "move f4 and g4",
+    "why f4 and g4",
+    "lift and",
+    "and",
+  )
+  expect parse(line) is none
+}
+
 test "a line with a mistake isn't taken in part" {
   line = each(
     "anchor",
