@@ -51,6 +51,26 @@ test "a refusal says why" {
   expect session.play("e4; d4").starts_with("There aren't enough buoys")
 }
 
+test "an order for more buoys than the bay gives is told the supply" {
+  var session = Session()
+  expect session.gists("d4 e4; d4; e4; d4 e4; e4 c4 d4; a1 c4") == [
+    "This bay gives you only 1 buoy.",
+    "Buoys: D4, with 0 in the boat.",
+    "There aren't enough buoys left in the boat. Lift one, or move one.",
+    "Buoys: E4, with 0 in the boat.",
+    "This bay gives you only 1 buoy.",
+    "A buoy needs open water, and A1 is dry land.",
+  ]
+  _ = session.play("bay 2")
+  expect session.gists("anchor c3 d3 e3; anchor c3 d3 c3; c3; d3 e3; d3 e3 f3") == [
+    "This bay gives you only 2 buoys.",
+    "That order names C3 twice.",
+    "Buoys: C3, with 1 in the boat.",
+    "There aren't enough buoys left in the boat. Lift one, or move one.",
+    "This bay gives you only 2 buoys.",
+  ]
+}
+
 test "an order that names a square twice is refused for that reason" {
   var session = Session()
   orders = each("e4; lift e4 e4", "e4; e4 e4", "anchor e4 e4", "e4 e4", "next; anchor e4 d4 e4")
