@@ -81,7 +81,10 @@ spec fn is_true_reason(
     :no_buoy_there(square) => lifted.has(square) and not buoys.has(square)
     :named_twice(square) =>
       lifted.count(other => other == square) > 1 or anchored.count(other => other == square) > 1
+    // This one advises lifting, so there has to be a buoy to lift, and lifting has to free enough.
     :too_few_buoys => buoys.size - lifted.size + anchored.size > bay.buoy_supply
+      and lifted.size < buoys.size
+      and anchored.size <= bay.buoy_supply
   }
 }
 
