@@ -21,6 +21,7 @@
 - A buoy can go on any open water that has no flag, even in a neighbor's waters, but not on an oyster bed, the sea gate, the ferry lane or a jetty.
 - Every bay needs all of its buoys.
 - An order that names several squares is one move, which is made, refused or undone as a whole. Buoys are lifted before any are anchored, so `E4 F5` moves the buoy at E4. An order that would lift or anchor at one square twice is refused.
+- An order is refused for the first of its squares that can't be lifted or anchored. If that's for want of a buoy, and the order anchors more squares than the bay's whole supply, the reply only gives the supply. Squares that it lifts don't count, and one that it names twice counts twice.
 - Buoys are listed in the order that they were anchored. `undo` skips a move that left that list as it was.
 - Sailing isn't a move. `undo` takes back the last move made in this bay, even on an earlier visit, and never sails.
 - Orders ignore case and commas. An empty line is `look`, and the end of the input is `quit`.

@@ -9,6 +9,7 @@ pub type Refusal =
   | no_buoy_there(Square)
   | named_twice(Square)
   | too_few_buoys
+  | beyond_supply(supply: Size)
 
 pub fn is_legal(bay: Bay, buoys: [Square]) -> Bool {
   buoys.size <= bay.buoy_supply
@@ -85,6 +86,7 @@ spec fn is_true_reason(
     :too_few_buoys => buoys.size - lifted.size + anchored.size > bay.buoy_supply
       and lifted.size < buoys.size
       and anchored.size <= bay.buoy_supply
+    :beyond_supply(supply) => supply == bay.buoy_supply and anchored.size > supply
   }
 }
 
@@ -121,7 +123,11 @@ pub fn Game.move(edit self, lifted: [Square], anchored: [Square]) {
 
     if anchored[..done].has(square) { fail Refusal.named_twice(square) }
     if obstacle(@bay, layout, square) is some(refusal) { fail refusal }
-    if layout.size == @bay.buoy_supply { fail Refusal.too_few_buoys }
+    if layout.size == @bay.buoy_supply {
+      if anchored.size > @bay.buoy_supply { fail Refusal.beyond_supply(@bay.buoy_supply) }
+      fail Refusal.too_few_buoys
+    }
+
     layout.push(square)
   }
 

@@ -25,7 +25,7 @@ test "a buoy needs open water to itself" {
 
 test "a move is refused as a whole" {
   var game = Game(cove)
-  expect game.move([], squares("B1 C1 D1")) fails :too_few_buoys
+  expect game.move([], squares("B1 C1 D1")) fails :beyond_supply(2)
   expect game.move(squares("B1"), squares("C1")) fails :no_buoy_there(_)
   expect game.buoys == [] and not game.undo()
 }

@@ -81,5 +81,6 @@ pub fn refusal(reason: Refusal) -> Text {
     :no_buoy_there(square) => "You have no buoy at {square}."
     :named_twice(square) => "That order names {square} twice."
     :too_few_buoys => "There aren't enough buoys left in the boat. Lift one, or move one."
+    :beyond_supply(supply) => "This bay gives you only {supply.with_noun("buoy", "buoys")}."
   }
 }

@@ -71,6 +71,11 @@ test "an order for more buoys than the bay gives is told the supply" {
   ]
 }
 
+test "a square that's named twice asks for two buoys" {
+  var session = Session()
+  expect session.play("d4; e4 e4") == "This bay gives you only 1 buoy."
+}
+
 test "an order that names a square twice is refused for that reason" {
   var session = Session()
   orders = each("e4; lift e4 e4", "e4; e4 e4", "anchor e4 e4", "e4 e4", "next; anchor e4 d4 e4")
