@@ -41,6 +41,18 @@ test "a list of squares can have an and in it, as a hint's does" {
   ]
 }
 
+test "moving a buoy to its own square prints what look would, and leaves nothing to undo" {
+  var session = Session()
+  view = session.play("bay 2; c3 d3; look")
+  expect session.play("move c3 c3") == view
+  expect session.play("move d3 to d3") == view
+  expect session.gists("move e3 e3; undo; undo") == [
+    "You have no buoy at E3.",
+    "Buoys: none anchored, with 2 in the boat.",
+    "There's no move to take back.",
+  ]
+}
+
 test "a refusal says why" {
   var session = Session()
   expect session.play("undo") == "There's no move to take back."
