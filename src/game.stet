@@ -31,6 +31,15 @@ pub type Game {
       and buoy != @bay.rowboat
       and not @bay.neighbors.any(flag => flag.square == buoy)
   }
+  // Each move that can be taken back changed which squares hold buoys.
+  claim if @earlier_layouts.last() is some(latest) { not same_squares(latest, @buoys) }
+  claim every i in 1..@earlier_layouts.size {
+    not same_squares(@earlier_layouts[i - 1], @earlier_layouts[i])
+  }
+
+pub spec fn same_squares(one: [Square], other: [Square]) -> Bool {
+  one.all(square => other.has(square)) and other.all(square => one.has(square))
+}
 
 pub fn Game.new(take bay: Bay) -> Game {
   claim result.buoys.is_empty() and result.earlier_layouts.is_empty()
@@ -137,6 +146,7 @@ pub fn Game.move(edit self, lifted: [Square], anchored: [Square]) {
 // Returns false if there's no move to take back.
 pub fn Game.undo(edit self) -> Bool {
   claim result == not (old @earlier_layouts).is_empty()
+  claim if result { not same_squares(@buoys, old @buoys) }
   claim if result {
     @earlier_layouts + [@buoys] == old @earlier_layouts
   } else {
