@@ -1,7 +1,7 @@
 # Notes
 
 ## Open questions about the spec
-- **Is `move E4 E4` a move?** Taken as lifting that buoy and anchoring it again, so it goes to the end of the list. If that reorders the list, the next `undo` only puts the order back, and the chart doesn't change. It could be ignored instead.
+None.
 
 ## Rules that must always hold
 1. A patch of water belongs to the nation with the nearest flag, by exact squared distance. If nations tie, it's nobody's.
@@ -12,6 +12,7 @@
 6. Hints never lie: a square that's ruled out is in no winning layout, and following the hints wins the bay.
 7. When I come back to a bay, my buoys and the moves that I can undo are just as I left them, whatever I did elsewhere.
 8. I can type `lift` and a hint's list of buoys, as the hint words it, and exactly those are lifted.
+9. An undo that isn't refused always changes which squares hold my buoys.
 
 ## Other rules
 - A nation's own flags don't tie. Only a tie between different nations leaves water to nobody.
@@ -22,7 +23,7 @@
 - Every bay needs all of its buoys.
 - An order that names several squares is one move, which is made, refused or undone as a whole. Buoys are lifted before any are anchored, so `E4 F5` moves the buoy at E4. An order that would lift or anchor at one square twice is refused.
 - An order is refused for the first of its squares that can't be lifted or anchored. If that's for want of a buoy, and the order anchors more squares than the bay's whole supply, the reply only gives the supply. Squares that it lifts don't count, and one that it names twice counts twice.
-- Buoys are listed in the order that they were anchored. `undo` skips a move that left that list as it was.
+- Buoys are listed in the order that they were anchored. Moving a buoy to its own square, like `clear` with none out, prints what `look` would, keeps that order and leaves nothing to undo.
 - Sailing isn't a move. `undo` takes back the last move made in this bay, even on an earlier visit, and never sails.
 - Orders ignore case and commas. An empty line is `look`, and the end of the input is `quit`.
 - In a list of squares, after `anchor`, after `lift` or bare, one `and` between any two squares is ignored. Anywhere else it makes the order unknown.

@@ -37,7 +37,7 @@ pub type Game {
     not same_squares(@earlier_layouts[i - 1], @earlier_layouts[i])
   }
 
-pub spec fn same_squares(one: [Square], other: [Square]) -> Bool {
+spec fn same_squares(one: [Square], other: [Square]) -> Bool {
   one.all(square => other.has(square)) and other.all(square => one.has(square))
 }
 
@@ -58,6 +58,11 @@ pub fn obstacle(bay: Bay, buoys: [Square], square: Square) -> Refusal? {
 
 pub spec fn left_after(buoys: [Square], lifted: [Square]) -> [Square] {
   buoys.filter(buoy => not lifted.has(buoy))
+}
+
+// A move that puts back just the buoys that it lifts doesn't even change their order.
+pub spec fn layout_after(buoys: [Square], lifted: [Square], anchored: [Square]) -> [Square] {
+  if same_squares(lifted, anchored) { buoys } else { left_after(buoys, lifted) + anchored }
 }
 
 pub spec fn is_fair_move(bay: Bay, buoys: [Square], lifted: [Square], anchored: [Square]) -> Bool {
@@ -102,7 +107,7 @@ spec fn is_true_reason(
 // Lifts some buoys and then anchors some, as one move.
 pub fn Game.move(edit self, lifted: [Square], anchored: [Square]) {
   claim succeeds == is_fair_move(@bay, old @buoys, lifted, anchored)
-  claim if succeeds { @buoys == left_after(old @buoys, lifted) + anchored }
+  claim if succeeds { @buoys == layout_after(old @buoys, lifted, anchored) }
 
   claim if fails { identical(self, old self) }
   claim if fails Refusal(reason) { is_true_reason(reason, @bay, old @buoys, lifted, anchored) }
@@ -140,7 +145,8 @@ pub fn Game.move(edit self, lifted: [Square], anchored: [Square]) {
     layout.push(square)
   }
 
-  if layout != @buoys { @earlier_layouts.push(replace(edit @buoys, layout)) }
+  prove same_squares(layout, @buoys) == same_squares(lifted, anchored)
+  if Set.of(layout) != Set.of(@buoys) { @earlier_layouts.push(replace(edit @buoys, layout)) }
 }
 
 // Returns false if there's no move to take back.

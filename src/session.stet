@@ -2,7 +2,7 @@
 import ./atlas { story }
 import ./chart
 import ./command { BayNumber }
-import ./game { Game, is_fair_move, left_after }
+import ./game { Game, is_fair_move, layout_after }
 import ./hint
 import ./prose { listed, paragraph }
 import ./protests { is_winning, wins }
@@ -104,7 +104,7 @@ pub fn Session.respond(edit self, line: Str) -> Text {
 
 fn Session.move(edit self, lifted: [Square], anchored: [Square]) -> Text {
   claim if is_fair_move(@here.game.bay, old @here.game.buoys, lifted, anchored) {
-    @here.game.buoys == left_after(old @here.game.buoys, lifted) + anchored
+    @here.game.buoys == layout_after(old @here.game.buoys, lifted, anchored)
       and (@bays_won.has(@number) or not is_winning(@here.game.bay, @here.game.buoys))
   } else {
     identical(self, old self)

@@ -286,7 +286,8 @@ fn Logbook.move(edit self, lifted: [Place], anchored: [Place]) -> Bool {
     and layout.size <= bay.buoy_supply
     and layout.all(place => plain.marks.get(place) == '.')
   if not is_fair { return false }
-  if layout != @buoys { @past.push(@buoys) }
+  if lifted == anchored { return true }
+  @past.push(@buoys)
   @buoys = layout
   if plain.wins(layout) { @won.push_unique(@number) }
   true
