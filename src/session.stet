@@ -47,9 +47,11 @@ pub type Session {
         or (number == @number and is_winning(@here.game.bay, @here.game.buoys))
     }
   }
-  // Nothing that's done in one bay touches the buoys or the moves to undo in another.
+  // A bay's buoys and moves to undo can only be changed by an order that begins and ends there.
   claim every method {
-    every number: Int { number == old @number or is_kept(number, old self, self) }
+    every number: Int {
+      (number == old @number and number == @number) or is_kept(number, old self, self)
+    }
   }
 
 spec fn Session.station(self, number: Int) -> Station? {
@@ -125,7 +127,7 @@ fn Session.ask_pilot(edit self) -> Text {
 fn Session.sail_to(edit self, number: BayNumber) -> Text {
   claim @number == number and @last_hinted_layout is none
 
-  // Sailing changes no bay, not even the one that's left, and a first visit starts afresh.
+  // Sailing changes no bay, not even when it names this one, and a first visit starts afresh.
   claim every visited: Int { is_kept(visited, old self, self) }
   claim if (old self).station(number) is none { identical(@here.game, Game(@here.puzzle.bay)) }
 
