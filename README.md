@@ -34,7 +34,7 @@ Protests:
 
 | Order | What it does |
 |-|-|
-| `anchor E4`, `move E4 F5`, `lift F5` | Handles the buoys. A bare `E4` anchors one, or lifts the one that's there |
+| `anchor E4`, `move E4 F5`, `lift F5` | Handles the buoys. A bare `E4` anchors one, or lifts the one that's there. You can anchor or lift several, as in `lift F4 and G4` |
 | `undo`, `clear` | Takes back the last move in this bay, or lifts every buoy |
 | `look` | Draws the borders and lists the protests |
 | `survey` | Marks where a buoy could go, and where it would cause an incident |
@@ -51,11 +51,12 @@ Protests:
 - A layout wins exactly when its waters all connect to the rowboat, and hold every required square and no forbidden one.
 - The squares under protest are exactly those that are forbidden but claimed, required but unclaimed, or cut off.
 - There are never more buoys out than were supplied, and each is alone on open water.
-- A legal move is carried out exactly, and any other is refused, for a reason that's true, and changes nothing.
-- Undo brings back the layout from before the last move that changed it, as far back as your arrival in the bay.
+- A legal move is carried out exactly, and any other is refused, for a reason that's true, and changes nothing. A refusal asks you to lift a buoy only when there's one to lift, and lifting would free enough.
+- Undo brings back the layout from before the last move that changed it in this bay, on any visit. Unless it's refused, it always changes which squares hold your buoys. Moving a buoy to its own square keeps their order, and leaves nothing to undo.
+- When you come back to a bay, or sail to the one that you're in, your buoys, their order and your moves to undo are just as you left them, whatever you did elsewhere.
 - A square where a buoy would cause an incident is in no winning layout.
 - The search for a win comes to an end, and misses none. What it finds is legal, wins, keeps the buoys that it was given and adds as few as it can.
-- The bay that you're in can be won, and only with all of its buoys. That's because each bay is solved first: the story's when the program is built, and an invented one on arrival, with unfit drafts thrown away.
+- The bay that you're in can be won, and only with all of its buoys. That's because each bay is solved first: the story's when the program is built, and an invented one on your first visit, with unfit drafts thrown away.
 - A hint says that the bay is won just when it is, and asks you to lift something just when no win keeps all of your buoys. It picks exactly the buoys that cause incidents, or if there are none, as few as will let you win. A square that it points at is free, and is in a win with all of your buoys.
 - A move that wins a bay marks it as won. Only a winning layout in that bay can do so, and it stays won for the sitting.
 
@@ -64,6 +65,7 @@ Protests:
 **Only tested:**
 - The chart, the protests' wording, `survey` and `why`. These are compared with a plain model of the rules, on 200 layouts in the story's bays.
 - That a hint's words name the squares that it picked, that its rough patch holds the exact square, and that following one hint after another wins.
-- That a typed order makes the right move or sails to the right bay, what `bays` says, and how a refusal is worded. Long sittings are compared with a plain logbook.
+- That typing `lift` and a hint's list lifts exactly those buoys, and that any list of squares that the game prints can be typed back.
+- That a typed order makes the right move or sails to the right bay, what an arrival or `bays` says, and how a refusal is worded. Long sittings are compared with a plain logbook.
 - That a number gives the bay that it always has. Bays 1 to 109 and four far-off ones are pinned.
 - That inventing a bay comes to an end, and gives one with a sea gate, oyster beds and a ferry lane. Only the pinned bays check what's in it.
