@@ -13,6 +13,9 @@ None.
 7. When I come back to a bay, my buoys and the moves that I can undo are just as I left them, whatever I did elsewhere.
 8. I can type `lift` and a hint's list of buoys, as the hint words it, and exactly those are lifted.
 9. An undo that isn't refused always changes which squares hold my buoys.
+10. However I stop, my log brings back every bay just as it was after the last answered order, or after the order then under way.
+11. No log, however edited, gives me a layout or a win that play couldn't.
+12. A file that's refused is left exactly as it was.
 
 ## Other rules
 - A nation's own flags don't tie. Only a tie between different nations leaves water to nobody.
@@ -25,10 +28,19 @@ None.
 - An order is refused for the first of its squares that can't be lifted or anchored. If that's for want of a buoy, and the order anchors more squares than the bay's whole supply, the reply only gives the supply. Squares that it lifts don't count, and one that it names twice counts twice.
 - Buoys are listed in the order that they were anchored. Moving a buoy to its own square, like `clear` with none out, prints what `look` would, keeps that order and leaves nothing to undo.
 - Sailing isn't a move. `undo` takes back the last move made in this bay, even on an earlier visit, and never sails.
-- Orders ignore case and commas. An empty line is `look`, and the end of the input is `quit`.
+- Orders ignore case and commas, except in the name after `save`. An empty line is `look`, and the end of the input is `quit`.
 - In a list of squares, after `anchor`, after `lift` or bare, one `and` between any two squares is ignored. Anywhere else it makes the order unknown.
 - A hint first asks for the buoys that cause incidents to be lifted, and then for as few others as it can.
 - A jetty's protest comes from the neighbor whose flag is nearest to it.
 - Any bay can be visited at any time, and only a first visit starts with no buoys out. A number always gives the same bay.
 - Arriving prints the heading, the briefing and what `look` would, and the next hint counts as a first asking. Naming the bay that you're in does the same.
-- A bay stays won for the rest of the sitting, even if its buoys are moved. Nothing is saved between runs.
+- A bay stays won for the rest of the voyage, even if its buoys are moved. Wins from a log count in `bays`, the finale and the farewell.
+- `bays` shows the unwon bays that have buoys out: a charted one as "2 buoys, 1 anchored", and the uncharted ones in rising order, after the uncharted wins.
+- No file is touched without `--log` or `save`.
+- After resuming, the next hint is a first asking. The welcome ends with "Welcome back" if the log holds any whole order, even one that changed nothing.
+- `save` isn't a move, and doesn't affect hints. It's refused for the first of these: a log is being kept, there's no name, the file exists, or it can't be written.
+- The name is all that follows the word `save`, trimmed, so a comma there is part of it. It can be any path, and `~` isn't expanded.
+- Play adds a line to the log for just those orders that change a layout or the current bay, as they were typed. Each is on the disk before its reply is printed. If it can't be written, or the log has been moved, removed or changed meanwhile, the run ends with status 1 and no reply.
+- A log may hold an order that changes nothing, such as `clear` with no buoys out, but not one that the game would refuse, such as `undo` with no move to take back. Its lines may end in LF or CR LF.
+- A last line with no ending is ignored, whatever it holds, and is dropped once the rest of the log has been accepted.
+- A log of 100,000 orders in 100 bays opens within five seconds, and doesn't slow play.
