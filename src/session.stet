@@ -157,20 +157,43 @@ fn Session.situation(self) -> Text {
   "{text}\n\n*** The Republic is recognized in {@here.puzzle.title}! ***\n{finale}Type next to sail on."
 }
 
+// How many buoys are out in each bay that has any, and hasn't been won.
+fn Session.bays_under_way(self) -> Map<Int, Size> {
+  var counts = Map<Int, Size>()
+  for number, station in @elsewhere { counts[number] = station.game.buoys.size }
+  counts[@number] = @here.game.buoys.size
+  counts.retain((number, count) => count > 0 and not @bays_won.has(number))
+  counts
+}
+
 fn Session.list_bays(self) -> Text {
+  under_way = @bays_under_way()
   var lines = List<Text>()
   for index, puzzle in story {
     number = index + 1
     supply = puzzle.bay.buoy_supply.with_noun("buoy", "buoys")
-    won = if @bays_won.has(number) { ", won" } else { "" }
+    progress = if @bays_won.has(number) {
+      ", won"
+    } else if under_way.get(number) is some(count) {
+      ", {count} anchored"
+    } else {
+      ""
+    }
+
     here = if number == @number { " (you are here)" } else { "" }
-    lines.push("{number}  {puzzle.title.pad_end(24)} {supply}{won}{here}")
+    lines.push("{number}  {puzzle.title.pad_end(24)} {supply}{progress}{here}")
   }
 
   lines.push("Bays {story.size + 1} and up are uncharted. Sail to any number you like.")
   discoveries = @bays_won.keys().filter(number => number > story.size).sorted()
   if not discoveries.is_empty() {
     lines.push(paragraph("Of those, you have won {listed(discoveries)}."))
+  }
+
+  unfinished = under_way.keys().filter(number => number > story.size).sorted()
+  if not unfinished.is_empty() {
+    noun = if unfinished.size == 1 { "bay" } else { "bays" }
+    lines.push(paragraph("You have buoys out in {noun} {listed(unfinished)}."))
   }
 
   if @number > story.size {

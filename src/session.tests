@@ -228,6 +228,38 @@ test "an uncharted bay counts as won, but not toward the story" {
   expect session.play("bays").contains("you have won 9, 10, 11, 12, 13, 14, 15 and 16.")
 }
 
+test "bays counts the buoys that are out in each charted bay that isn't won" {
+  var session = Session()
+  expect session.play("h3; bay 3; g5; clear; bay 4; i4 l5; bay 2; e3; bays").lines()[..4] == [
+    "1  Independence Cove        1 buoy, won",
+    "2  Ferry Narrows            2 buoys, 1 anchored (you are here)",
+    "3  Gull Rock                2 buoys",
+    "4  Regatta Reach            3 buoys, 2 anchored",
+  ]
+  expect session.play("bays").ends_with("any number you like.")
+}
+
+test "bays lists the uncharted bays that have buoys out and aren't won" {
+  var session = Session()
+  expect session.play("bay 12; l6; bay 10; bay 9; k7 f5; bays").lines()[9..]
+    == ["You have buoys out in bays 9 and 12.", "You are in bay 9, Admiral's Cove."]
+  expect session.play("h7; lift h7; bay 1; bays").lines()[9..]
+    == ["Of those, you have won 9.", "You have buoys out in bay 12."]
+}
+
+test "a long list of bays with buoys out is wrapped" {
+  var session = Session()
+  for number in reverse 1001..=1010 {
+    _ = session.play("bay {number}")
+    _ = session.play("{session.here.puzzle.solution[0]}")
+  }
+
+  expect session.play("bays").lines()[9..11] == [
+    "You have buoys out in bays 1001, 1002, 1003, 1004, 1005, 1006, 1007, 1008,",
+    "1009 and 1010.",
+  ]
+}
+
 test "any line gets a reply that fits the terminal" (lines: List<Text>) {
   var session = Session()
   for line in lines {
@@ -274,6 +306,11 @@ fn Logbook.sail_to(edit self, number: Int) {
   @number = number
   @buoys = latest.buoys
   @past = latest.past
+}
+
+fn Logbook.buoys_in(self, number: Int) -> List<Place> {
+  if number == @number { return @buoys }
+  @departures.last_where(entry => entry.number == number)?.buoys else []
 }
 
 // Returns false if the move is refused.
@@ -336,6 +373,10 @@ test "a long sitting goes as its logbook says" {
     for index, line in session.respond("bays").lines() {
       expect line.contains(", won") == log.won.has(index + 1)
       expect line.contains("you are here") == (log.number == index + 1)
+      count = log.buoys_in(index + 1).size
+      is_under_way = count > 0 and not log.won.has(index + 1)
+      expect line.contains("anchored") == is_under_way
+      expect line.contains(", {count} anchored") == is_under_way
     }
   }
 
