@@ -1,7 +1,7 @@
 // One sitting of the game: takes a line, and returns what to print.
 import ./atlas { story }
 import ./chart
-import ./command { BayNumber }
+import ./command { BayNumber, Command }
 import ./game { Game, is_fair_move, layout_after }
 import ./hint
 import ./prose { listed, paragraph }
@@ -18,6 +18,8 @@ const rules = """
   sea gate, hold no ferry lane or jetty, and are in one piece, side to side.
   """
 
+const not_for_the_log = "A log holds only orders that move buoys or sail."
+
 // A bay's puzzle, and how far the player has got with it.
 type Station { puzzle: Puzzle, game: Game }
   // A bay that's being played can always be won, and only with all of its buoys.
@@ -29,11 +31,15 @@ fn Station.new(number: BayNumber) -> Station {
   Station { puzzle, game: Game(puzzle.bay) }
 }
 
+// Why an order wasn't carried out, in a sentence for the player.
+pub data Objection { reason: Text }
+
 pub type Session {
   number: BayNumber = 1,
   here: Station,
   elsewhere: Map<Int, Station> = Map(),  // the other bays that have been visited
   bays_won: Set<Int> = Set(),
+  pub readonly orders: List<Text> = [],  // the voyage so far, as the lines of a log
   last_hinted_layout: List<Square>? = none,
   pub readonly is_over: Bool = false,
 }
@@ -66,17 +72,52 @@ spec fn is_kept(number: Int, before: Session, after: Session) -> Bool {
 pub fn Session.new() -> Session { Session { here: Station(1) } }
 
 pub fn Session.welcome(self) -> Text {
-  invitation = "Type a square, such as E4, to anchor a buoy there. Type help for the rest."
+  invitation = if @orders.is_empty() {
+    "Type a square, such as E4, to anchor a buoy there. Type help for the rest."
+  } else {
+    "Welcome back. The log shows {@tally()}. Type bays for the list."
+  }
+
   "THE REPUBLIC OF ROWBOAT\n\n{rules}\n\n{chart.legend}\n\n{@arrival()}\n\n{invitation}"
 }
 
-fn Session.farewell(self) -> Text {
-  "The Republic ships its oars, with {@bays_won.size.with_noun("bay", "bays")} won."
-}
+fn Session.farewell(self) -> Text { "The Republic ships its oars, with {@tally()}." }
+
+fn Session.tally(self) -> Text { "{@bays_won.size.with_noun("bay", "bays")} won" }
 
 pub fn Session.respond(edit self, line: Str) -> Text {
   order =
     command.parse(line) else return "The crew doesn't know that order. Type help for the list."
+  buoys = @here.game.buoys
+  match order {
+    :toggle(_) | :anchor(_) | :lift(_) | :move(_, _) | :clear | :undo | :sail_to(_) | :next => {
+      number = @number
+      @carry_out(order) catch objection { return objection.reason }
+      if @number != number or @here.game.buoys != buoys { @orders.push(line) }
+      if order is :sail_to(_) | :next { @arrival() } else { @situation() }
+    }
+    :look => @situation()
+    :survey(none) => survey.whole_bay(@here.game.bay, buoys)
+    :survey(some(target)) => survey.approaches(@here.game.bay, buoys, target)
+    :why(square) => survey.explain(@here.game.bay, buoys, square)
+    :hint => @ask_pilot()
+    :bays => @list_bays()
+    :help => "{rules}\n\n{chart.legend}\n\n{command.help}"
+    :quit => {
+      @is_over = true
+      @farewell()
+    }
+  }
+}
+
+// Carries out a line of a log, by the same rules as play, but with no reply.
+pub fn Session.replay(edit self, line: Str) {
+  order = command.parse(line) else fail Objection { reason: not_for_the_log }
+  @carry_out(order)
+  @orders.push(line)
+}
+
+fn Session.carry_out(edit self, order: Command) {
   buoys = @here.game.buoys
   match order {
     :toggle(squares) => @move(
@@ -87,24 +128,17 @@ pub fn Session.respond(edit self, line: Str) -> Text {
     :lift(squares) => @move(squares, [])
     :move(from, to) => @move([from], [to])
     :clear => @move(buoys, [])
-    :undo => if @here.game.undo() { @situation() } else { "There's no move to take back." }
-    :look => @situation()
-    :survey(none) => survey.whole_bay(@here.game.bay, buoys)
-    :survey(some(target)) => survey.approaches(@here.game.bay, buoys, target)
-    :why(square) => survey.explain(@here.game.bay, buoys, square)
-    :hint => @ask_pilot()
-    :bays => @list_bays()
+    :undo => if not @here.game.undo() { fail Objection { reason: "There's no move to take back." } }
     :sail_to(number) => @sail_to(number)
-    :next => @sail_to(@number.checked_add(1) else return "This is the edge of the world.")
-    :help => "{rules}\n\n{chart.legend}\n\n{command.help}"
-    :quit => {
-      @is_over = true
-      @farewell()
+    :next => @sail_to(@number.checked_add(1)
+      else fail Objection { reason: "This is the edge of the world." })
+    :look | :survey(_) | :why(_) | :hint | :bays | :help | :quit => fail Objection {
+      reason: not_for_the_log,
     }
   }
 }
 
-fn Session.move(edit self, lifted: [Square], anchored: [Square]) -> Text {
+fn Session.move(edit self, lifted: [Square], anchored: [Square]) {
   claim if is_fair_move(@here.game.bay, old @here.game.buoys, lifted, anchored) {
     @here.game.buoys == layout_after(old @here.game.buoys, lifted, anchored)
       and (@bays_won.has(@number) or not is_winning(@here.game.bay, @here.game.buoys))
@@ -112,9 +146,11 @@ fn Session.move(edit self, lifted: [Square], anchored: [Square]) -> Text {
     identical(self, old self)
   }
 
-  @here.game.move(lifted, anchored) catch reason { return report.refusal(reason) }
+  @here.game.move(lifted, anchored) catch reason {
+    fail Objection { reason: report.refusal(reason) }
+  }
+
   if wins(@here.game.bay, @here.game.buoys) { @bays_won.add(@number) }
-  @situation()
 }
 
 // Asking twice about the same layout gets the exact square.
@@ -124,7 +160,7 @@ fn Session.ask_pilot(edit self) -> Text {
   hint.give(@here.game.bay, @here.game.buoys, is_exact)
 }
 
-fn Session.sail_to(edit self, number: BayNumber) -> Text {
+fn Session.sail_to(edit self, number: BayNumber) {
   claim @number == number and @last_hinted_layout is none
 
   // Sailing changes no bay, not even when it names this one, and a first visit starts afresh.
@@ -138,7 +174,6 @@ fn Session.sail_to(edit self, number: BayNumber) -> Text {
   }
 
   @last_hinted_layout = none
-  @arrival()
 }
 
 fn Session.arrival(self) -> Text {

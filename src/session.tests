@@ -260,6 +260,38 @@ test "a long list of bays with buoys out is wrapped" {
   ]
 }
 
+fn replayed(orders: [Text]) -> Session {
+  var session = Session()
+  for order in orders { session.replay(order) }
+  session
+}
+
+test "just the orders that change a layout or the current bay are kept for the log" {
+  var session = Session()
+  _ = session.play("undo;clear;bay 1;a1;E4;move e4 e4;;hint;why f3;oops;next;bay 2;bay 1;undo;q")
+  expect session.orders == ["E4", "next", "bay 1", "undo"]
+}
+
+test "an order that changes nothing can be replayed, and is welcomed back" {
+  session = replayed([each("clear", "bay 1")])
+  expect session.welcome()
+    .ends_with("Welcome back. The log shows 0 bays won. Type bays for the list.")
+}
+
+test "a line that neither moves buoys nor sails can't be replayed" {
+  line = each("", ",", "look", "survey", "why f3", "hint", "bays", "help", "quit", "save a", "won")
+  expect replayed([line]) fails Objection {
+    reason: "A log holds only orders that move buoys or sail.",
+  }
+}
+
+test "an order that play would refuse can't be replayed, for the same reason" {
+  order = each("undo", "a1", "lift e4", "e4 e4", "next")
+  var session = replayed(["bay {Int.max_value()}"])
+  reply = session.respond(order)
+  expect session.replay(order) fails Objection(objection) and objection.reason == reply
+}
+
 test "any line gets a reply that fits the terminal" (lines: List<Text>) {
   var session = Session()
   for line in lines {
@@ -332,13 +364,13 @@ fn Logbook.move(edit self, lifted: [Place], anchored: [Place]) -> Bool {
 
 test "a long sitting goes as its logbook says" {
   set_time_limit(120s)
-  var rng = random.new(each(0..8)), session = Session(), log = Logbook {}
+  var rng = random.new(each(0..8)), session = Session(), log = Logbook {}, changes = List<Text>()
   for _ in 0..400 {
     // With so few squares to choose from, orders often clash, and sometimes win.
     pool = (story[log.number - 1].solution + squares("B2 E4 F3 Z9")).map(to_place)
     places = List.filled_by(rng.between(1, 2), _ => pool[rng.below(pool.size)])
     names = places.map(place => named([place])).join(" ")
-    out = log.buoys
+    (from, out) = (log.number, log.buoys)
     (order, is_obeyed) = match rng.below(12) {
       0..=2 => ("anchor {names}", log.move([], places))
       3 => ("lift {names}", log.move(places, []))
@@ -357,13 +389,13 @@ test "a long sitting goes as its logbook says" {
         ("undo", earlier is not none)
       }
       else => {
-        from = log.number
         log.sail_to(rng.between(1, 3))
         (if log.number == from + 1 and rng.chance(0.5) { "next" } else { "bay {log.number}" }, true)
       }
     }
 
     reply = session.respond(order)
+    if log.number != from or log.buoys != out { changes.push(order) }
     view = session.respond("look")
     bay = story[log.number - 1].bay
     anchored = if log.buoys.is_empty() { "none anchored" } else { named(log.buoys) }
@@ -380,5 +412,6 @@ test "a long sitting goes as its logbook says" {
     }
   }
 
+  expect session.orders == changes and replayed(changes) == session
   expect not log.won.is_empty() and session.respond("quit").contains("with {log.won.size} bay")
 }
