@@ -1,22 +1,54 @@
-// The Republic of Rowboat. This is the only module that reads or prints.
+// The Republic of Rowboat. This is the only module that reads orders or prints.
 import cli
 import io
+import system
 import ./session { Session }
+import ./ships_log { ShipsLog }
 
 // A territory puzzle. Type one order on each line, or help to list them.
-data Options {}
+data Options {
+  log: cli.File?,  // resume the voyage in FILE and keep it up, or start a new log there
+}
 
-Options is cli.Cli
+Options is cli.Cli { log as "--log FILE" }
 
 fn main() -> u8 {
-  _ = cli.read<Options>("rowboat") catch e { return cli.report(e) }
-  var session = Session(), input = io.stdin()
+  options = cli.read<Options>("rowboat") catch e { return cli.report(e) }
+  file = options.log else return play(Session(), none)
+  (log, session) = ships_log.resume(file.text(), file.path()) catch e {
+    return complain("{file.text()}: {e.reason}")
+  }
+
+  play(session, log)
+}
+
+fn play(take session: Session, take log: ShipsLog?) -> u8 {
+  var input = io.stdin()
   Console.print("{session.welcome()}\n")
   while not session.is_over {
     line = input.read_line() catch e { return io.report(1, "rowboat: {e}") }
     order = if line is some(bytes) { bytes.utf8_lossy() } else { "quit" }
-    Console.print("\n{session.respond(order)}\n")
+    answer(order, edit session, edit log) catch e {
+      return complain("The log can't be kept up: {e.unquoted()}")
+    }
   }
 
   0
 }
+
+fn answer(order: Str, edit session: Session, edit log: ShipsLog?) {
+  reply = session.respond(order)
+  if edit log is some(kept) {
+    flush_replies()
+    kept.keep_up(session.orders)
+  }
+
+  Console.print("\n{reply}\n")
+}
+
+// If earlier replies were still in a buffer, the log could get many orders ahead of them.
+fn flush_replies() {
+  if Stdout.flush() is :failed(reason) { fail io.error("standard output", reason) }
+}
+
+fn complain(message: Str) -> u8 { io.report(1, "rowboat: {system.unquoted_line(message)}") }

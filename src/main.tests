@@ -1,4 +1,7 @@
-import server/scenarios { becomes_true, run_command, start_command }
+import server/scenarios {
+  CommandResult, becomes_true, main_host, read_file, read_file_bytes, run_command, set_disk_fault,
+  start_command, write_file,
+}
 
 test "each line is answered as it arrives, until the input ends" with scenarios {
   scenarios.run(main, autostart: false, () => {
@@ -15,5 +18,119 @@ test "each line is answered as it arrives, until the input ends" with scenarios 
 test "nothing after quit is obeyed" with scenarios {
   scenarios.run(main, autostart: false, () => {
     expect run_command("", input: "quit\nh3\n").stdout.ends_with("with 0 bays won.\n\n")
+  })
+}
+
+const heading = "Ship's log of the Republic of Rowboat\n"
+
+test "a missing or empty file starts a new log, of just the orders that change something"
+    with scenarios {
+  scenarios.run(main, autostart: false, () => {
+    if each(false, true) { write_file("voyage.log", "") }
+    input = "h3\nclear\nclear\nnext\ne3\na1\nd3\nlift d3\nhint\nhint\n"
+    expect run_command("--log voyage.log", input) == run_command("", input)
+    expect read_file("voyage.log") == "{heading}h3\nclear\nnext\ne3\nd3\nlift d3\n"
+  })
+}
+
+test "a resumed voyage goes on as if it had only arrived in its bay again" with scenarios {
+  scenarios.run(main, autostart: false, () => {
+    before = "h3\nclear\nnext\ne3\na1\nd3\nlift d3\nhint\nhint\n"
+    after = "hint\nbays\nundo\nbay 1\nundo\nundo\nundo\n"
+    _ = run_command("--log voyage.log", before)
+    resumed = run_command("--log voyage.log", after).stdout
+    (welcome, some(replies)) = resumed.cut_text(
+      "\nWelcome back. The log shows 1 bay won. Type bays for the list.\n\n"
+    ) else panic("it welcomes the player back")
+    arrival = "Bay 2: {welcome.cut_text("Bay 2: ").1 else panic("it arrives in bay 2")}"
+    expect run_command("", "{before}bay 2\n{after}").stdout.ends_with("\n{arrival}\n{replies}")
+  })
+}
+
+test "a log can spell its orders any way, and its last one can be cut short" with scenarios {
+  scenarios.run(main, autostart: false, () => {
+    story = """
+      {heading}H3\nnext\nanchor h2 and e3\nnext\nJ3, G5\nnext\ni4 l5 e3\nbay 4\nNEXT\nd1 f3 h6
+      clear\nclear\nnext\nj3 c4 i7 f3\nnext\nm2 g2 i7 i2\nundo\nnext\nn3 g6 h2 k3 b2
+      move B2 to C2\n
+      """.replace("\n", each("\n", "\r\n"))
+    write_file("story.log", story + each("bay 1", "bay 1\r", "lif"))
+    first = run_command("--log story.log", "undo\nmove b2 g3\n").stdout
+    expect first.contains("Buoys: N3, G6, H2, K3 and C2,") and first.contains("shows 7 bays won.")
+    expect first.count("United Nations") == 1 and first.ends_with("with 8 bays won.\n\n")
+    expect read_file("story.log") == "{story}undo\nmove b2 g3\n"
+
+    second = run_command("--log story.log", "bays\nundo\n").stdout
+    expect second.contains("Type next to sail on.\n\nWelcome back. The log shows 8 bays won.")
+    expect second.count(", won") == 8 and second.contains("Buoys: N3, G6, H2, K3 and B2,")
+  })
+}
+
+test "a log with no whole order gets the usual welcome" with scenarios {
+  scenarios.run(main, autostart: false, () => {
+    write_file("a.log", heading + each("", "h3"))
+    expect run_command("--log a.log") == run_command("")
+  })
+}
+
+fn expect_refusal(reason: Str) {
+  before = read_file_bytes("a.log")
+  expect run_command("--log a.log", "h3\n")
+    == CommandResult { exit_code: 1, stderr: "rowboat: a.log: {reason}\n" }
+  expect read_file_bytes("a.log") == before
+}
+
+test "a file without the whole heading is refused, and left as it was" with scenarios {
+  scenarios.run(main, autostart: false, () => {
+    bare = heading.trim()
+    write_file("a.log", each("Buy oars.", "Ship's", bare, "{bare}\r", "{bare} \n", "\n{heading}"))
+    expect_refusal("It doesn't begin with the line \"{bare}\".")
+  })
+}
+
+test "a log is refused at its first bad line, and left as it was" with scenarios {
+  scenarios.run(main, autostart: false, () => {
+    (line, reason) = each(
+      ("anchor c3 d3 e3", "This bay gives you only 2 buoys."),
+      ("undo", "There's no move to take back."),
+      ("", "A log holds only orders that move buoys or sail."),
+      ("hint", "A log holds only orders that move buoys or sail."),
+    )
+    write_file("a.log", concat(["{heading}h3\nnext\n{line}\nwon\n", [0xff]]))
+    expect_refusal("It goes wrong at line 4. {reason}")
+  })
+}
+
+test "a file that can't be read or written is refused" with scenarios {
+  scenarios.run(main, autostart: false, () => {
+    if each(false, true) { write_file("a.log", heading) }
+    main_host().edit_disk(disk => disk.denied.push("a.log"))
+    expect_refusal("It can't be read or written: access is denied.")
+  })
+}
+
+test "a log is refused while another run keeps it" with scenarios {
+  scenarios.run(main, autostart: false, () => {
+    keeper = start_command("--log a.log")
+    keeper.type_text("h3\n")
+    expect becomes_true(1s, () => keeper.stdout().contains("recognized"))
+    expect_refusal("Another run is keeping this log.")
+    keeper.signal(:kill)
+    _ = keeper.wait_for_exit(1s)
+    expect run_command("--log a.log").stdout.contains("The log shows 1 bay won.")
+  })
+}
+
+test "an order that can't be logged ends the run, and gets no reply" with scenarios {
+  scenarios.run(main, autostart: false, () => {
+    process = start_command("--log a.log")
+    process.type_text("e4\n")
+    expect becomes_true(1s, () => process.stdout().contains("Buoys: E4"))
+    answered = process.stdout()
+    set_disk_fault(each(:full, :error))
+    process.type_text("move e4 h3\n")
+    expect process.wait_for_exit(1s) == 1 and process.stdout() == answered
+    expect process.stderr().starts_with("rowboat: The log can't be kept up: a.log: ")
+    expect read_file("a.log") == "{heading}e4\n"
   })
 }

@@ -1,0 +1,80 @@
+// The file that keeps a voyage between sittings: a heading, and then one order on each line.
+import io
+import ./session { Session }
+
+const heading = "Ship's log of the Republic of Rowboat"
+
+// A log that this run is keeping. No other run can keep it until this is dropped.
+pub type ShipsLog {
+  pub readonly name: Text,  // as the player gave it
+  file: io.Appender,
+  order_count: Size,
+}
+
+// Why a file can't be resumed, in a sentence that follows its name.
+pub data Unusable { reason: Text }
+
+// Opens a log, or starts one if the file is missing or empty.
+pub fn resume(name: Str, path: Path) -> (ShipsLog, Session) {
+  (open(name, path)) catch io.Error(error) {
+    if error.reason == :busy { fail Unusable { reason: "Another run is keeping this log." } }
+    fail Unusable { reason: "It can't be read or written: {error.reason}." }
+  }
+}
+
+fn open(name: Str, path: Path) -> (ShipsLog, Session) {
+  // A new log appears whole, since one with half a heading would be refused from then on.
+  if not io.exists(path) {
+    io.save_new(path, "{heading}\n", wait: 0s) catch io.Error { reason: :exists, .. } {}
+  }
+
+  var file = io.open_appender(path, wait: 0s)
+  if file.size == 0 {
+    file.add("{heading}\n")
+    file.sync()
+  }
+
+  if not has_heading(file.file) {
+    fail Unusable { reason: "It doesn't begin with the line \"{heading}\"." }
+  }
+
+  contents = file.file.read_all()
+  whole_lines = contents[..(contents.find_last('\n') else 0) + 1]
+  session = replay(whole_lines.utf8_lossy())
+
+  // An order that was cut short is dropped only now that the log can't be refused.
+  if whole_lines.size < file.size { file.cut_to(whole_lines.size) }
+  (ShipsLog { name, file, order_count: session.orders.size }, session)
+}
+
+// This reads no further than it has to, since some other kind of file could be of any size.
+fn has_heading(file: io.File) -> Bool {
+  for line in ["{heading}\n", "{heading}\r\n"] {
+    if file.read_exact(0, line.size) is some(start) and start == line.bytes { return true }
+  }
+
+  false
+}
+
+// Carries out each line after the heading, from a fresh start.
+fn replay(text: Str) -> Session {
+  var session = Session()
+  for index, line in text.lines() {
+    if index == 0 { continue }
+    session.replay(line) catch objection {
+      fail Unusable { reason: "It goes wrong at line {index + 1}. {objection.reason}" }
+    }
+  }
+
+  session
+}
+
+// Adds those of the voyage's orders that it doesn't have yet, and waits until they're on the disk.
+pub fn ShipsLog.keep_up(edit self, orders: [Text]) {
+  if orders.size == @order_count { return }
+  @file.add(as_lines(orders[@order_count..]))
+  @file.sync()
+  @order_count = orders.size
+}
+
+fn as_lines(orders: [Text]) -> Text { orders.map(order => "{order}\n").join("") }
