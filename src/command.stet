@@ -33,8 +33,18 @@ pub const help = """
   hint          ask the pilot for a nudge, and again for the exact square
   bays          list the bays
   bay 3, next   sail to another bay
+  save FILE     write the voyage to a new log, and keep it up from then on
+                (to resume it another day, start the game with --log FILE)
   help, quit
   """
+
+// Returns the rest of the line if it begins with the word save. That isn't a Command, since it's
+// no part of the game, and its name keeps its case and commas.
+pub fn file_to_save(line: Str) -> Str? {
+  words = line.lower_ascii().replace(",", " ")
+  if words.words().first() != "save" { return none }
+  line[(try words.find_bytes("save")) + "save".size..].trim()
+}
 
 // Returns none if the line isn't a command.
 pub fn parse(line: Str) -> Command? {

@@ -53,3 +53,10 @@ test "a line with a mistake isn't taken in part" {
   )
   expect parse(line) is none
 }
+
+test "the file to save is the rest of the line, trimmed" {
+  expect file_to_save("SAVE  My Voyage, 1.log ") == "My Voyage, 1.log"
+  expect file_to_save(", Save\tsave ../É,") == "save ../É,"
+  expect file_to_save(each("save", " save \t")) == ""
+  expect file_to_save(each("", "saved", "save.log", "e4 save a.log")) is none
+}

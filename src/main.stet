@@ -2,6 +2,7 @@
 import cli
 import io
 import system
+import ./command
 import ./session { Session }
 import ./ships_log { ShipsLog }
 
@@ -27,7 +28,9 @@ fn play(take session: Session, take log: ShipsLog?) -> u8 {
   Console.print("{session.welcome()}\n")
   while not session.is_over {
     line = input.read_line() catch e { return io.report(1, "rowboat: {e}") }
-    order = if line is some(bytes) { bytes.utf8_lossy() } else { "quit" }
+
+    // This decoding lets `save` name a file whose name isn't UTF-8, as --log can.
+    order = if line is some(bytes) { system.decode_file_name(bytes) } else { "quit" }
     answer(order, edit session, edit log) catch e {
       return complain("The log can't be kept up: {e.unquoted()}")
     }
@@ -37,13 +40,30 @@ fn play(take session: Session, take log: ShipsLog?) -> u8 {
 }
 
 fn answer(order: Str, edit session: Session, edit log: ShipsLog?) {
-  reply = session.respond(order)
+  reply = if command.file_to_save(order) is some(name) {
+    save(name, session, edit log)
+  } else {
+    session.respond(order)
+  }
+
   if edit log is some(kept) {
     flush_replies()
     kept.keep_up(session.orders)
   }
 
   Console.print("\n{reply}\n")
+}
+
+fn save(name: Str, session: Session, edit log: ShipsLog?) -> Text {
+  if log is some(kept) { return "The log is already kept in {kept.name}." }
+  if name.is_empty() { return "Name a file, as in save voyage.log." }
+  flush_replies()
+  log = ships_log.create(name, session.orders) catch e {
+    if e.reason == :exists { return "There's already a file named {name}." }
+    return "The log can't be written to {name}."
+  }
+
+  "The log is now kept in {name}."
 }
 
 // If earlier replies were still in a buffer, the log could get many orders ahead of them.

@@ -111,8 +111,9 @@ test "a file that can't be read or written is refused" with scenarios {
 
 test "a log is refused while another run keeps it" with scenarios {
   scenarios.run(main, autostart: false, () => {
-    keeper = start_command("--log a.log")
-    keeper.type_text("h3\n")
+    (arguments, input) = each(("--log a.log", "h3\n"), ("", "save a.log\nh3\n"))
+    keeper = start_command(arguments)
+    keeper.type_text(input)
     expect becomes_true(1s, () => keeper.stdout().contains("recognized"))
     expect_refusal("Another run is keeping this log.")
     keeper.signal(:kill)
@@ -132,5 +133,61 @@ test "an order that can't be logged ends the run, and gets no reply" with scenar
     expect process.wait_for_exit(1s) == 1 and process.stdout() == answered
     expect process.stderr().starts_with("rowboat: The log can't be kept up: a.log: ")
     expect read_file("a.log") == "{heading}e4\n"
+  })
+}
+
+// The last `count` replies before the farewell.
+fn last_replies(result: CommandResult, count: Size) -> List<Text> {
+  replies = result.stdout.trim().split_text("\n\n\n").list()
+  replies[..replies.size - 1].last_items(count).map(reply => Text(reply))
+}
+
+test "save writes the voyage so far and keeps it up, and doesn't affect hints" with scenarios {
+  scenarios.run(main, autostart: false, () => {
+    voyage = "h3\nundo\nbay 12\nl6\nbay 9\nk7 f5\n"
+    first = run_command("", "{voyage}hint\nSAVE  My Voyage, 1.log \nhint\nmove k7 h7\n").stdout
+    expect first.contains("\nThe log is now kept in My Voyage, 1.log.\n\n\nThe pilot sighs,")
+    expect read_file("My Voyage, 1.log") == "{heading}{voyage}move k7 h7\n"
+
+    second = run_command("--log 'My Voyage, 1.log'", "bays\nundo\nh7\nbay 12\nundo\n").stdout
+    expect second.contains("Buoys: F5 and H7,") and second.contains("The log shows 1 bay won.")
+    expect second.contains("You have buoys out in bays 9 and 12.")
+    expect second.contains("Buoys: K7, F5 and H7,") and second.contains("Buoys: L6,")
+    expect second.ends_with("with 2 bays won.\n\n")
+  })
+}
+
+test "save is refused for the first reason that applies, and play goes on" with scenarios {
+  scenarios.run(main, autostart: false, () => {
+    write_file("notes.txt", "Buy oars.\n")
+    refused = "save\nsave notes.txt\nsave .\nsave nowhere/a.log\n"
+    expect last_replies(run_command("", "{refused}save /tmp/A.log\nsave\nsave notes.txt\n"), 7) == [
+      "Name a file, as in save voyage.log.",
+      "There's already a file named notes.txt.",
+      "There's already a file named ..",
+      "The log can't be written to nowhere/a.log.",
+      "The log is now kept in /tmp/A.log.",
+      "The log is already kept in /tmp/A.log.",
+      "The log is already kept in /tmp/A.log.",
+    ]
+    expect last_replies(run_command("--log ./b.log", "save other.log\n"), 1)
+      == ["The log is already kept in ./b.log."]
+    expect read_file("notes.txt") == "Buy oars.\n" and read_file("other.log") is none
+  })
+}
+
+test "a save that finds the disk full leaves no file" with scenarios {
+  scenarios.run(main, autostart: false, () => {
+    set_disk_fault(:full)
+    expect last_replies(run_command("", "h3\nsave a.log\n"), 1)
+      == ["The log can't be written to a.log."]
+    expect read_file("a.log") is none
+  })
+}
+
+test "help explains save and --log" with scenarios {
+  scenarios.run(main, autostart: false, () => {
+    help = run_command("", "help\n").stdout
+    expect help.contains("save FILE") and help.contains("--log FILE")
   })
 }

@@ -1,5 +1,6 @@
 // The file that keeps a voyage between sittings: a heading, and then one order on each line.
 import io
+import system
 import ./session { Session }
 
 const heading = "Ship's log of the Republic of Rowboat"
@@ -67,6 +68,19 @@ fn replay(text: Str) -> Session {
   }
 
   session
+}
+
+// Writes the voyage so far to a new log. Fails with `exists` if the name is taken.
+pub fn create(name: Str, orders: [Text]) -> ShipsLog {
+  path = system.any_path(name)  // The player typed it, and may keep a log anywhere.
+  if io.exists(path) { fail io.error(path, :exists) }
+
+  // It appears whole, or a kill could leave a log of just the start of the voyage.
+  contents = "{heading}\n{as_lines(orders)}"
+  io.save_new(path, contents, wait: 0s)
+  file = io.open_appender(path, wait: 0s)
+  if file.size != contents.size { fail io.error(path, :changed) }  // Another run got in first.
+  ShipsLog { name, file, order_count: orders.size }
 }
 
 // Adds those of the voyage's orders that it doesn't have yet, and waits until they're on the disk.
