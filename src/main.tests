@@ -1,3 +1,4 @@
+import tasks
 import server/scenarios {
   CommandResult, becomes_true, main_host, read_file, read_file_bytes, run_command, set_disk_fault,
   start_command, write_file,
@@ -189,5 +190,60 @@ test "help explains save and --log" with scenarios {
   scenarios.run(main, autostart: false, () => {
     help = run_command("", "help\n").stdout
     expect help.contains("save FILE") and help.contains("--log FILE")
+  })
+}
+
+// Each of these changes the voyage, and is answered with one line about the buoys.
+const course: List<Text> = ["h3", "next", "e3 d3", "undo", "bay 1"]
+
+// What the game prints when it resumes the log, and looks around.
+fn view_of(name: Str) -> CommandResult { run_command("--log {name}", "bays\nbay 2\nundo\nundo\n") }
+
+fn view_after(order_count: Size) -> CommandResult {
+  write_file(
+    "model.log",
+    heading + course.first_items(order_count).map(order => "{order}\n").join(""),
+  )
+  view_of("model.log")
+}
+
+test "whatever fails, the log has each answered order, and at most one more" with scenarios {
+  set_time_limit(120s)
+  scenarios.run(main, autostart: false, () => {
+    is_cut_short = each(false, true)
+    if is_cut_short { write_file("a.log", "{heading}anchor e4 and") }
+    played = simulate(() => run_command("--log a.log", course.join("\n")))
+    answered = max(played.stdout.count("\nBuoys: ") - 1, 0)  // The welcome has that line too.
+    view = view_of("a.log")
+    expect view == view_after(answered) or view == view_after(answered + 1)
+  })
+}
+
+test "whatever fails, save writes the whole voyage or no file" with scenarios {
+  set_time_limit(120s)
+  scenarios.run(main, autostart: false, () => {
+    input = (course[..3] + ["save a.log"] + course[3..]).join("\n")
+    played = simulate(() => run_command("", input))
+    if played.stdout.contains("now kept") {
+      answered = played.stdout.count("\nBuoys: ") - 1
+      view = view_of("a.log")
+      expect view == view_after(answered) or view == view_after(answered + 1)
+    } else if read_file_bytes("a.log") is not none {
+      expect view_of("a.log") == view_after(3)
+    }
+  })
+}
+
+test "runs that race for one log lose none of each other's orders" with scenarios {
+  set_time_limit(120s)
+  scenarios.run(main, autostart: false, () => {
+    runs = [("--log a.log", "next\n"), ("--log a.log", "next\n"), ("", "save a.log\nnext\n")]
+    results = simulate(
+      only: [],
+      () => tasks.map(runs, ((arguments, input)) => run_command(arguments, input)),
+    )
+    keepers =
+      results[..2].count(result => result.exit_code == 0) + results[2].stdout.count("now kept")
+    expect read_file("a.log") == heading + "next\n".repeat(keepers)
   })
 }

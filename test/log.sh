@@ -1,0 +1,52 @@
+#!/bin/sh
+# Keeps logs with the built program, on a real disk.
+set -e
+heading="Ship's log of the Republic of Rowboat"
+
+# A log of 100,000 orders in 100 bays opens within five seconds. No bay is won, so that every
+# layout has to be judged, and most of the moves are in the largest bay.
+{
+  echo "$heading"
+  seq 100 | sed 's/^/bay /'
+  printf 'bay 8\nn3 g6 h2 k3\n'
+  yes b2 | head -n 99898
+} > long.log
+printf 'undo\n' | timeout 5 "$PROGRAM" --log long.log > out
+grep -q 'Buoys: N3, G6, H2, K3 and B2' out
+test "$(wc -l < long.log)" = 100002
+
+# A run is killed while orders pour in. Its log is at most one order ahead of its replies.
+mkfifo orders
+yes e4 | head -n 1000000 > orders &
+"$PROGRAM" --log killed.log < orders > out &
+player=$!
+for _ in $(seq 300); do
+  if grep -q 'Buoys: E4' out; then break; fi
+  sleep 0.1
+done
+
+status=0
+"$PROGRAM" --log killed.log < /dev/null > second 2> error || status=$?
+kill -9 "$player"
+wait
+test "$status" = 1
+test ! -s second
+grep -q 'killed.log: Another run' error
+
+answered=$(($(grep -c '^Buoys: ' out) - 1))
+logged=$(($(wc -l < killed.log) - 1))
+test "$logged" = "$answered" || test "$logged" = $((answered + 1))
+"$PROGRAM" --log killed.log < /dev/null | grep -q 'Welcome back'
+
+# A folder and a named pipe are refused, without waiting.
+for name in . orders; do
+  status=0
+  timeout 20 "$PROGRAM" --log "$name" < /dev/null > out 2> error || status=$?
+  test "$status" = 1
+  test ! -s out
+done
+
+# A name that isn't UTF-8 means the same file to save and to --log.
+name=$(printf 'caf\351.log')
+printf 'h3\nsave %s\n' "$name" | "$PROGRAM" > out
+"$PROGRAM" --log "$name" < /dev/null | grep -q 'The log shows 1 bay won'
