@@ -40,6 +40,12 @@ fn play(take session: Session, take log: ShipsLog?) -> u8 {
 }
 
 fn answer(order: Str, edit session: Session, edit log: ShipsLog?) {
+  // With a log, no reply is printed until the log has been kept up, and no earlier reply is still
+  // in a buffer by then.
+  claim before Console.print(_) { (old log) is none or ShipsLog.keep_up returned _ }
+  claim before Session.respond(_, _) { ShipsLog.keep_up never called }
+  claim before ShipsLog.keep_up(_, _) { Stdout.flush returned :done }
+
   reply = if command.file_to_save(order) is some(name) {
     save(name, session, edit log)
   } else {

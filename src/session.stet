@@ -86,6 +86,18 @@ fn Session.farewell(self) -> Text { "The Republic ships its oars, with {@tally()
 fn Session.tally(self) -> Text { "{@bays_won.size.with_noun("bay", "bays")} won" }
 
 pub fn Session.respond(edit self, line: Str) -> Text {
+  // Just the orders that change a layout or the current bay are kept for the log.
+  claim if @number != old @number or @here.game.buoys != old @here.game.buoys {
+    @orders == old @orders + [line]
+  } else {
+    @orders == old @orders
+  }
+
+  // No change to any bay's buoys or moves to undo is left out of it.
+  claim if @orders == old @orders {
+    every number: Int { identical(@station(number), (old self).station(number)) }
+  }
+
   order =
     command.parse(line) else return "The crew doesn't know that order. Type help for the list."
   buoys = @here.game.buoys
@@ -112,6 +124,8 @@ pub fn Session.respond(edit self, line: Str) -> Text {
 
 // Carries out a line of a log, by the same rules as play, but with no reply.
 pub fn Session.replay(edit self, line: Str) {
+  claim if succeeds { @orders == old @orders + [line] } else { identical(self, old self) }
+
   order = command.parse(line) else fail Objection { reason: not_for_the_log }
   @carry_out(order)
   @orders.push(line)
@@ -236,4 +250,34 @@ fn Session.list_bays(self) -> Text {
   }
 
   lines.join("\n")
+}
+
+// A line that play has logged can be replayed, and has just the effect that it had in play.
+pub proof fn replay_matches_play(before: Session, line: Str) {
+  claim if after_playing(before, line) returns played {
+    if after_replaying(before, line) returns replayed {
+      played.orders == before.orders or identical(replayed, played)
+    }
+  }
+}
+
+// No line of a log does anything to the bays that typing it wouldn't.
+pub proof fn replay_does_nothing_more(before: Session, line: Str) {
+  claim if after_playing(before, line) returns played {
+    if after_replaying(before, line) returns outcome {
+      if outcome is some(replayed) {
+        identical(replayed, Session { ..played, orders: replayed.orders })
+      }
+    }
+  }
+}
+
+fn after_playing(take session: Session, line: Str) -> Session {
+  _ = session.respond(line)
+  session
+}
+
+fn after_replaying(take session: Session, line: Str) -> Session? {
+  session.replay(line) catch _ { return none }
+  session
 }

@@ -24,6 +24,10 @@ pub fn resume(name: Str, path: Path) -> (ShipsLog, Session) {
 }
 
 fn open(name: Str, path: Path) -> (ShipsLog, Session) {
+  // A file that has anything in it isn't changed until all of it has been accepted.
+  claim before io.Appender.add(appender, _) { appender.size == 0 }
+  claim before io.Appender.cut_to(_, _) { has_heading returned true and replay returned _ }
+
   // A new log appears whole, since one with half a heading would be refused from then on.
   if not io.exists(path) {
     io.save_new(path, "{heading}\n", wait: 0s) catch io.Error { reason: :exists, .. } {}
@@ -85,6 +89,13 @@ pub fn create(name: Str, orders: [Text]) -> ShipsLog {
 
 // Adds those of the voyage's orders that it doesn't have yet, and waits until they're on the disk.
 pub fn ShipsLog.keep_up(edit self, orders: [Text]) {
+  claim if succeeds and orders.size > old @order_count {
+    @file.added == old @file.added + as_lines(orders[old @order_count..]).bytes
+      and @file.synced_size == @file.size
+  }
+
+  claim if succeeds { @order_count == orders.size }
+
   if orders.size == @order_count { return }
   @file.add(as_lines(orders[@order_count..]))
   @file.sync()

@@ -3,6 +3,10 @@
 set -e
 heading="Ship's log of the Republic of Rowboat"
 
+# No file is made without --log or save.
+printf 'h3\nnext\nsave\n' | "$PROGRAM" > /dev/null
+test -z "$(ls -A)"
+
 # A log of 100,000 orders in 100 bays opens within five seconds. No bay is won, so that every
 # layout has to be judged, and most of the moves are in the largest bay.
 {
@@ -37,6 +41,12 @@ answered=$(($(grep -c '^Buoys: ' out) - 1))
 logged=$(($(wc -l < killed.log) - 1))
 test "$logged" = "$answered" || test "$logged" = $((answered + 1))
 "$PROGRAM" --log killed.log < /dev/null | grep -q 'Welcome back'
+
+# Nor does the log run on when its replies are being lost.
+status=0
+printf 'h3\nnext\n' | "$PROGRAM" --log unseen.log > /dev/full 2> error || status=$?
+test "$status" = 1
+test "$(cat unseen.log)" = "$heading"
 
 # A folder and a named pipe are refused, without waiting.
 for name in . orders; do
