@@ -40,7 +40,8 @@ None.
 - After resuming, the next hint is a first asking. The welcome ends with "Welcome back" if the log holds any whole order, even one that changed nothing.
 - `save` isn't a move, and doesn't affect hints. It's refused for the first of these: a log is being kept, there's no name, the file exists, or it can't be written.
 - The name is all that follows the word `save`, trimmed, so a comma there is part of it. It can be any path, and `~` isn't expanded.
-- Play adds a line to the log for just those orders that change a layout or the current bay, as they were typed. Each is on the disk before its reply is printed. If it can't be written, or the log has been moved, removed or changed meanwhile, the run ends with status 1 and no reply.
+- `save` writes the whole voyage or no file. If the new file then can't be synced or locked, the reply is that it can't be written, and the file stays, though it isn't kept up.
+- Play adds a line to the log for just those orders that change a layout or the current bay, as they were typed. Each is on the disk before its reply is printed. If it can't be written, or the log has been moved, removed or changed meanwhile, the run ends with status 1 and no reply. So does a run with a log whose replies can't be written.
 - A log may hold an order that changes nothing, such as `clear` with no buoys out, but not one that the game would refuse, such as `undo` with no move to take back. Its lines may end in LF or CR LF.
 - A last line with no ending is ignored, whatever it holds, and is dropped once the rest of the log has been accepted.
 - A log of 100,000 orders in 100 bays opens within five seconds, and doesn't slow play.

@@ -41,8 +41,27 @@ Protests:
 | `survey F3` | Marks just the places from which a buoy would claim F3 |
 | `why F3` | Shows the squared distances that decide F3, and for a free square, what a buoy there would do |
 | `hint` | Says what to lift, or roughly where to anchor next. Ask again for the exact square |
-| `bays`, `bay 3`, `next` | Lists the bays, or sails to another. Each keeps its buoys and its moves to undo until you quit |
+| `bays`, `bay 3`, `next` | Lists the bays, with your wins and where you have buoys out, or sails to another. Each keeps its buoys and its moves to undo |
+| `save FILE` | Writes the voyage so far to a new log, and keeps it up from then on |
 | `help`, `quit` | Shows the rules and the chart's legend, or leaves |
+
+## Carrying on another day
+
+Quitting loses the voyage unless you keep a ship's log. Type `save voyage.log` during play, or start with:
+
+    tmp/main --log voyage.log
+
+That resumes the voyage in the file and keeps it up, or starts a new log if the file is missing or empty. You get back the bay that you were in, the bays won, and every bay's buoys and moves to undo. `save` never replaces a file, and without it or `--log` no file is touched.
+
+A log is plain text, which you can edit between sittings. After its heading, each line is an order that moves buoys or sails, in any spelling that you could type:
+
+    Ship's log of the Republic of Rowboat
+    h3
+    next
+    anchor h2 and e3
+    undo
+
+Each order is on the disk before it's answered, and if it can't be written the game ends with status 1. A last line with no ending was cut short, and is dropped. `--log` refuses a file, with status 1 and the reason, if it lacks the heading, has any other kind of line or an order that the game would refuse, can't be read or written, or is being kept by another run. A refused file is left as it was.
 
 ## How far it's checked
 
@@ -58,7 +77,10 @@ Protests:
 - The search for a win comes to an end, and misses none. What it finds is legal, wins, keeps the buoys that it was given and adds as few as it can.
 - The bay that you're in can be won, and only with all of its buoys. That's because each bay is solved first: the story's when the program is built, and an invented one on your first visit, with unfit drafts thrown away.
 - A hint says that the bay is won just when it is, and asks you to lift something just when no win keeps all of your buoys. It picks exactly the buoys that cause incidents, or if there are none, as few as will let you win. A square that it points at is free, and is in a win with all of your buoys.
-- A move that wins a bay marks it as won. Only a winning layout in that bay can do so, and it stays won for the sitting.
+- A move that wins a bay marks it as won. Only a winning layout in that bay can do so, and it stays won.
+- An order is kept for the log exactly when it changes a layout or the current bay, and any other leaves every bay's buoys and moves to undo alone. Replaying a kept order from the same position has just the effect that it had in play.
+- No line of a log, however edited, does anything to a layout or a win that typing it wouldn't.
+- With a log, a reply is printed only after the new order has been added to the file and synced.
 
 **The proofs stop** short of the text, both what's typed and what's printed. They don't say how long anything takes, and indexes and sums are still guarded at run time.
 
@@ -67,5 +89,8 @@ Protests:
 - That a hint's words name the squares that it picked, that its rough patch holds the exact square, and that following one hint after another wins.
 - That typing `lift` and a hint's list lifts exactly those buoys, and that any list of squares that the game prints can be typed back.
 - That a typed order makes the right move or sails to the right bay, what an arrival or `bays` says, and how a refusal is worded. Long sittings are compared with a plain logbook.
+- That a whole log, written to a file and read back, brings back the voyage to the last answered order or the one under way. That's tried with simulated kills, power cuts, failing disks and racing runs, and with a real kill.
+- Which files `--log` and `save` refuse, and that those are left as they were.
+- That a log of 100,000 orders in 100 bays opens within five seconds.
 - That a number gives the bay that it always has. Bays 1 to 109 and four far-off ones are pinned.
 - That inventing a bay comes to an end, and gives one with a sea gate, oyster beds and a ferry lane. Only the pinned bays check what's in it.
