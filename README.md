@@ -80,7 +80,7 @@ Each order is on the disk before it's answered, and if it can't be written the g
 - A move that wins a bay marks it as won. Only a winning layout in that bay can do so, and it stays won.
 - An order is kept for the log exactly when it changes a layout or the current bay, and any other leaves every bay's buoys and moves to undo alone. Replaying a kept order from the same position has just the effect that it had in play.
 - No line of a log, however edited, does anything to a layout or a win that typing it wouldn't.
-- With a log, a reply is printed only after the new order has been added to the file and synced.
+- With a log, a reply is printed only after the step that adds new orders to the file and syncs it has succeeded. That it's given the right lines is only tested.
 
 **The proofs stop** short of the text, both what's typed and what's printed. They don't say how long anything takes, and indexes and sums are still guarded at run time.
 

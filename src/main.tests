@@ -1,7 +1,7 @@
 import tasks
 import server/scenarios {
-  CommandResult, becomes_true, main_host, read_file, read_file_bytes, run_command, set_disk_fault,
-  start_command, write_file,
+  CommandResult, becomes_true, main_host, read_file, read_file_bytes, remove_file, run_command,
+  set_disk_fault, start_command, write_file,
 }
 
 test "each line is answered as it arrives, until the input ends" with scenarios {
@@ -134,6 +134,16 @@ test "an order that can't be logged ends the run, and gets no reply" with scenar
     expect process.wait_for_exit(1s) == 1 and process.stdout() == answered
     expect process.stderr().starts_with("rowboat: The log can't be kept up: a.log: ")
     expect read_file("a.log") == "{heading}e4\n"
+  })
+}
+
+test "a log that's removed or added to during play ends the run" with scenarios {
+  scenarios.run(main, autostart: false, () => {
+    process = start_command("--log a.log")
+    expect becomes_true(1s, () => process.stdout().contains("Bay 1"))
+    if each(false, true) { remove_file("a.log") } else { write_file("a.log", "{heading}next\n") }
+    process.type_text("h3\n")
+    expect process.wait_for_exit(1s) == 1 and not process.stdout().contains("recognized")
   })
 }
 
