@@ -1,7 +1,7 @@
 # Notes
 
 ## Open questions about the spec
-None.
+- Should a `next` in a log pass won bays too? The ticket only speaks of typing it. Logs that players already have use it for the very next number, and would come back with moves in the wrong bays, against rule 10. So in a log it still means that, even if it's added by hand.
 
 ## Rules that must always hold
 1. A patch of water belongs to the nation with the nearest flag, by exact squared distance. If nations tie, it's nobody's.
@@ -16,6 +16,8 @@ None.
 10. However I stop, my log brings back every bay just as it was after the last answered order, or after the order then under way.
 11. No log, however edited, gives me a layout or a win that play couldn't.
 12. A file that's refused is left exactly as it was.
+13. Typing `next` never takes me to a bay that I've won, and never passes one that I haven't.
+14. A bay that I pass keeps its buoys and its moves to undo.
 
 ## Other rules
 - A nation's own flags don't tie. Only a tie between different nations leaves water to nobody.
@@ -34,14 +36,15 @@ None.
 - A jetty's protest comes from the neighbor whose flag is nearest to it.
 - Any bay can be visited at any time, and only a first visit starts with no buoys out. A number always gives the same bay.
 - Arriving prints the heading, the briefing and what `look` would, and the next hint counts as a first asking. Naming the bay that you're in does the same.
-- A bay stays won for the rest of the voyage, even if its buoys are moved. Wins from a log count in `bays`, the finale and the farewell.
+- If `next` passes any bays, the arrival follows "You sail past 1 bay that you have won." (or "2 bays", and so on) and an empty line. With no unwon bay ahead, the reply is just "This is the edge of the world.", and nothing changes, not even the next hint.
+- A bay stays won for the rest of the voyage, even if its buoys are moved. Wins from a log count in `bays`, `next`, the finale and the farewell.
 - `bays` shows the unwon bays that have buoys out: a charted one as "2 buoys, 1 anchored", and the uncharted ones in rising order, after the uncharted wins.
 - No file is touched without `--log` or `save`.
 - After resuming, the next hint is a first asking. The welcome ends with "Welcome back" if the log holds any whole order, even one that changed nothing.
 - `save` isn't a move, and doesn't affect hints. It's refused for the first of these: a log is being kept, there's no name, the file exists, or it can't be written.
 - The name is all that follows the word `save`, trimmed, so a comma there is part of it. It can be any path, and `~` isn't expanded.
 - `save` writes the whole voyage or no file. If the new file then can't be synced or locked, the reply is that it can't be written, and the file stays, though it isn't kept up.
-- Play adds a line to the log for just those orders that change a layout or the current bay, as they were typed. Each is on the disk before its reply is printed. If it can't be written, or the log has been moved, removed or changed meanwhile, the run ends with status 1 and no reply. So does a run with a log whose replies can't be written.
+- Play adds a line to the log for just those orders that change a layout or the current bay, as they were typed, except that a `next` that passes bays is written as `bay` and the number that it reached. Each is on the disk before its reply is printed. If it can't be written, or the log has been moved, removed or changed meanwhile, the run ends with status 1 and no reply. So does a run with a log whose replies can't be written.
 - A log may hold an order that changes nothing, such as `clear` with no buoys out, but not one that the game would refuse, such as `undo` with no move to take back. Its lines may end in LF or CR LF.
 - A last line with no ending is ignored, whatever it holds, and is dropped once the rest of the log has been accepted.
 - A log of 100,000 orders in 100 bays opens within five seconds, and doesn't slow play.
