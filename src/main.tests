@@ -67,6 +67,16 @@ test "a log can spell its orders any way, and its last one can be cut short" wit
   })
 }
 
+test "a next in a log goes to the very next bay, even one that's won" with scenarios {
+  scenarios.run(main, autostart: false, () => {
+    log = "{heading}bay 2\nh2 e3\nbay 1\n{each("next", " NEXT,")}\nlift h2\n"
+    write_file("a.log", log)
+    resumed = run_command("--log a.log", "undo\n").stdout
+    expect resumed.contains("Bay 2: Ferry Narrows") and resumed.contains("Buoys: E3, with 1")
+    expect resumed.contains("Buoys: H2 and E3,") and read_file("a.log") == "{log}undo\n"
+  })
+}
+
 test "a log with no whole order gets the usual welcome" with scenarios {
   scenarios.run(main, autostart: false, () => {
     write_file("a.log", heading + each("", "h3"))

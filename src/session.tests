@@ -278,6 +278,12 @@ test "an order that changes nothing can be replayed, and is welcomed back" {
     .ends_with("Welcome back. The log shows 0 bays won. Type bays for the list.")
 }
 
+test "a next can be replayed when every bay ahead is won" {
+  last = Int.max_value()
+  session = replayed(["bay {last}", "k5 e2 e5", "bay {last - 1}", "next"])
+  expect session.number == last and session.bays_won.has(last)
+}
+
 test "a line that neither moves buoys nor sails can't be replayed" {
   line = each("", ",", "look", "survey", "why f3", "hint", "bays", "help", "quit", "save a", "won")
   expect replayed([line]) fails Objection {
