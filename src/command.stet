@@ -32,7 +32,8 @@ pub const help = """
   why F3        show the distances that decide F3, and what a buoy there does
   hint          ask the pilot for a nudge, and again for the exact square
   bays          list the bays
-  bay 3, next   sail to another bay
+  bay 3         sail to bay 3, won or not
+  next          sail to the first bay after this one that you haven't won
   save FILE     write the voyage to a new log, and keep it up from then on
                 (to resume it another day, start the game with --log FILE)
   help, quit
@@ -70,6 +71,8 @@ pub fn parse(line: Str) -> Command? {
     else => :toggle(try parse_squares(words))
   }
 }
+
+pub fn order_to_sail(number: BayNumber) -> Text { "bay {number}" }
 
 // One "and" may come between any two squares, as it does in the lists that the game prints.
 fn parse_squares(words: [Str]) -> List<Square>? {

@@ -77,6 +77,17 @@ test "a next in a log goes to the very next bay, even one that's won" with scena
   })
 }
 
+test "a next that passes bays is logged by its destination, and resumes there" with scenarios {
+  scenarios.run(main, autostart: false, () => {
+    (arguments, ending) = each(("--log a.log", ""), ("", "save a.log\n"))
+    _ = run_command(arguments, "Next\nh2 e3\nbay 1\nNext\ng5\n{ending}")
+    expect read_file("a.log") == "{heading}Next\nh2 e3\nbay 1\nbay 3\ng5\n"
+    resumed = run_command("--log a.log", "bay 1\nnext\n").stdout
+    expect resumed.count("Bay 3: Gull Rock") == 2 and resumed.count("Buoys: G5,") == 2
+    expect resumed.count("You sail past 1 bay") == 1
+  })
+}
+
 test "a log with no whole order gets the usual welcome" with scenarios {
   scenarios.run(main, autostart: false, () => {
     write_file("a.log", heading + each("", "h3"))

@@ -1,7 +1,7 @@
 // One sitting of the game: takes a line, and returns what to print.
 import ./atlas { story }
 import ./chart
-import ./command { BayNumber, Command }
+import ./command { BayNumber, Command, order_to_sail }
 import ./game { Game, is_fair_move, layout_after }
 import ./hint
 import ./prose { listed, paragraph }
@@ -19,6 +19,7 @@ const rules = """
   """
 
 const not_for_the_log = "A log holds only orders that move buoys or sail."
+const edge_of_the_world = "This is the edge of the world."
 
 // A bay's puzzle, and how far the player has got with it.
 type Station { puzzle: Puzzle, game: Game }
@@ -88,7 +89,7 @@ fn Session.tally(self) -> Text { "{@bays_won.size.with_noun("bay", "bays")} won"
 pub fn Session.respond(edit self, line: Str) -> Text {
   // Just the orders that change a layout or the current bay are kept for the log.
   claim if @number != old @number or @here.game.buoys != old @here.game.buoys {
-    @orders == old @orders + [line]
+    @orders == old @orders + [line] or @orders == old @orders + [order_to_sail(@number)]
   } else {
     @orders == old @orders
   }
@@ -102,12 +103,13 @@ pub fn Session.respond(edit self, line: Str) -> Text {
     command.parse(line) else return "The crew doesn't know that order. Type help for the list."
   buoys = @here.game.buoys
   match order {
-    :toggle(_) | :anchor(_) | :lift(_) | :move(_, _) | :clear | :undo | :sail_to(_) | :next => {
+    :toggle(_) | :anchor(_) | :lift(_) | :move(_, _) | :clear | :undo | :sail_to(_) => {
       number = @number
       @carry_out(order) catch objection { return objection.reason }
       if @number != number or @here.game.buoys != buoys { @orders.push(line) }
-      if order is :sail_to(_) | :next { @arrival() } else { @situation() }
+      if order is :sail_to(_) { @arrival() } else { @situation() }
     }
+    :next => @sail_on(line)
     :look => @situation()
     :survey(none) => survey.whole_bay(@here.game.bay, buoys)
     :survey(some(target)) => survey.approaches(@here.game.bay, buoys, target)
@@ -122,7 +124,7 @@ pub fn Session.respond(edit self, line: Str) -> Text {
   }
 }
 
-// Carries out a line of a log, by the same rules as play, but with no reply.
+// Carries out a line of a log, with no reply. Apart from `next`, it means what it does in play.
 pub fn Session.replay(edit self, line: Str) {
   claim if succeeds { @orders == old @orders + [line] } else { identical(self, old self) }
 
@@ -144,8 +146,9 @@ fn Session.carry_out(edit self, order: Command) {
     :clear => @move(buoys, [])
     :undo => if not @here.game.undo() { fail Objection { reason: "There's no move to take back." } }
     :sail_to(number) => @sail_to(number)
-    :next => @sail_to(@number.checked_add(1)
-      else fail Objection { reason: "This is the edge of the world." })
+    // Only a log's `next` gets here. It passes no bays, since players' logs from before `sail_on`
+    // use it to reach ones that they had won.
+    :next => @sail_to(@number.checked_add(1) else fail Objection { reason: edge_of_the_world })
     :look | :survey(_) | :why(_) | :hint | :bays | :help | :quit => fail Objection {
       reason: not_for_the_log,
     }
@@ -188,6 +191,28 @@ fn Session.sail_to(edit self, number: BayNumber) {
   }
 
   @last_hinted_layout = none
+}
+
+// Answers a `next` that the player typed.
+fn Session.sail_on(edit self, line: Str) -> Text {
+  destination = first_unwon_after(@number, @bays_won) else return edge_of_the_world
+  passed = destination - @number - 1
+  @sail_to(destination)
+  if passed == 0 {
+    @orders.push(line)
+    return @arrival()
+  }
+
+  @orders.push(order_to_sail(destination))  // In a log, `next` would stop short.
+  "You sail past {passed.with_noun("bay", "bays")} that you have won.\n\n{@arrival()}"
+}
+
+fn first_unwon_after(start: BayNumber, won: Set<Int>) -> BayNumber? {
+  for number in start..Int.max_value() {
+    if not won.has(number + 1) { return number + 1 }
+  }
+
+  none
 }
 
 fn Session.arrival(self) -> Text {
@@ -252,23 +277,32 @@ fn Session.list_bays(self) -> Text {
   lines.join("\n")
 }
 
-// A line that play has logged can be replayed, and has just the effect that it had in play.
+// The line that play has logged can be replayed, and has just the effect that the order had.
 pub proof fn replay_matches_play(before: Session, line: Str) {
   claim if after_playing(before, line) returns played {
-    if after_replaying(before, line) returns replayed {
-      played.orders == before.orders or identical(replayed, played)
+    if played.orders.get(before.orders.size) is some(logged) {
+      if after_replaying(before, logged) returns replayed { identical(replayed, played) }
     }
   }
 }
 
-// No line of a log does anything to the bays that typing it wouldn't.
+// No line of a log does anything to the bays that typing it wouldn't, or for `next`, that typing
+// the following bay's number wouldn't.
 pub proof fn replay_does_nothing_more(before: Session, line: Str) {
-  claim if after_playing(before, line) returns played {
+  claim if after_playing(before, as_typed(line, before.number)) returns played {
     if after_replaying(before, line) returns outcome {
       if outcome is some(replayed) {
         identical(replayed, Session { ..played, orders: replayed.orders })
       }
     }
+  }
+}
+
+fn as_typed(line: Str, here: BayNumber) -> Text {
+  if command.parse(line) == :next and here < Int.max_value() {
+    order_to_sail(here + 1)
+  } else {
+    line
   }
 }
 

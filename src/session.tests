@@ -159,11 +159,13 @@ test "each bay keeps its buoys, their order and its own moves to undo" {
 test "an invented bay keeps its buoys too" {
   var session = Session()
   _ = session.play("bay 9; k7 f5")
-  expect session.gists("bay 10; bay 9; h7; bay 8; next; undo; quit") == [
+  expect session.gists("bay 10; bay 9; h7; bay 8; next; undo; bay 9; undo; quit") == [
     "Buoys: none anchored, with 3 in the boat.",
     "Buoys: K7 and F5, with 1 in the boat.",
     "Buoys: K7, F5 and H7, with 0 in the boat.",
     "Buoys: none anchored, with 5 in the boat.",
+    "Buoys: none anchored, with 3 in the boat.",
+    "There's no move to take back.",
     "Buoys: K7, F5 and H7, with 0 in the boat.",
     "Buoys: K7 and F5, with 1 in the boat.",
     "The Republic ships its oars, with 1 bay won.",
@@ -193,6 +195,69 @@ test "the edge of the world leaves the last bay as it was" {
   before = session.play("bay {Int.max_value()}; b4")
   expect session.play("next") == "This is the edge of the world."
   expect session.play("") == before
+}
+
+// Types next, and expects its reply to be `preface` and then what naming the bay would print.
+fn Session.expect_next(edit self, number: Int, preface: Str = "") {
+  var by_number = copy self
+  expect @play("NEXT") == preface + by_number.play("bay {number}")
+  expect self == Session { ..by_number, orders: @orders }
+}
+
+const past_one = "You sail past 1 bay that you have won.\n\n"
+const past_two = "You sail past 2 bays that you have won.\n\n"
+
+test "next passes a bay that's won, and doesn't count the one that it leaves" {
+  var session = Session()
+  _ = session.play("bay 2; h2 e3; bay 1; h3")
+  session.expect_next(3, past_one)
+  expect session.play("bay 2").starts_with("Bay 2: ")
+  session.expect_next(3)
+}
+
+test "next passes a won bay whose buoys were lifted, and stops at an unwon one with buoys out" {
+  var session = Session()
+  _ = session.play("bay 2; h2 e3; clear; next; j3 g5; next; i4; bay 1; hint")
+  session.expect_next(4, past_two)
+  expect session.play("hint").starts_with("You can win from here.")
+  expect session.gists("look; bay 2; undo") == [
+    "Buoys: I4, with 2 in the boat.",
+    "Buoys: none anchored, with 2 in the boat.",
+    "Buoys: H2 and E3, with 0 in the boat.",
+  ]
+}
+
+test "next stops between two bays that are won, and can't be undone" {
+  var session = Session()
+  _ = session.play("bay 2; h2 e3; bay 4; i4 l5 e3; bay 1")
+  session.expect_next(3, past_one)
+  expect session.play("undo") == "There's no move to take back."
+  session.expect_next(5, past_one)
+  session.expect_next(6)
+}
+
+test "next only goes forward, and passes uncharted bays too" {
+  var session = Session()
+  _ = session.play("bay 8; n3 g6 h2 k3 g3; next; k7 f5 h7; bay 7")
+  session.expect_next(10, past_two)
+  _ = session.play("bay 12; l6 c5 i4 f3; bay 11")
+  session.expect_next(13, past_one)
+}
+
+test "next can reach the last bay, and changes nothing when every bay ahead is won" {
+  last = Int.max_value()
+  var session = Session()
+  _ = session.play("bay {last - 1}; l7 g6 e5 i6; bay {last - 2}")
+  session.expect_next(last, past_one)
+  _ = session.play("k5 e2 e5; bay {last - each(0, 1, 2)}; hint")
+  before = session
+  expect session.play("next") == "This is the edge of the world." and session == before
+}
+
+test "help says what next does" {
+  var session = Session()
+  expect unwrapped(session.play("help"))
+    .contains("next sail to the first bay after this one that you haven't won")
 }
 
 test "the story can be played to its end" {
@@ -346,6 +411,13 @@ fn Logbook.sail_to(edit self, number: Int) {
   @past = latest.past
 }
 
+fn Logbook.sail_on(edit self) {
+  unwon = List.filled_by(story.size, index => index + 1).filter(number => not @won.has(number))
+  @sail_to(
+    unwon.filter(number => number > @number).min() else panic("the sitting stays in the story")
+  )
+}
+
 fn Logbook.buoys_in(self, number: Int) -> List<Place> {
   if number == @number { return @buoys }
   @departures.last_where(entry => entry.number == number)?.buoys else []
@@ -377,7 +449,7 @@ test "a long sitting goes as its logbook says" {
     places = List.filled_by(rng.between(1, 2), _ => pool[rng.below(pool.size)])
     names = places.map(place => named([place])).join(" ")
     (from, out) = (log.number, log.buoys)
-    (order, is_obeyed) = match rng.below(12) {
+    (order, is_obeyed) = match rng.below(13) {
       0..=2 => ("anchor {names}", log.move([], places))
       3 => ("lift {names}", log.move(places, []))
       4..=5 => ("move {names}", places.size == 2 and log.move(places[..1], places[1..]))
@@ -394,14 +466,23 @@ test "a long sitting goes as its logbook says" {
         log.buoys = earlier else out
         ("undo", earlier is not none)
       }
+      11 if from <= 3 => {
+        log.sail_on()
+        ("next", true)
+      }
       else => {
         log.sail_to(rng.between(1, 3))
-        (if log.number == from + 1 and rng.chance(0.5) { "next" } else { "bay {log.number}" }, true)
+        ("bay {log.number}", true)
       }
     }
 
     reply = session.respond(order)
-    if log.number != from or log.buoys != out { changes.push(order) }
+    passed = if order == "next" { log.number - from - 1 } else { 0 }
+    expect reply.starts_with("You sail past {passed} bay") == (passed > 0)
+    if log.number != from or log.buoys != out {
+      changes.push(if passed > 0 { "bay {log.number}" } else { order })
+    }
+
     view = session.respond("look")
     bay = story[log.number - 1].bay
     anchored = if log.buoys.is_empty() { "none anchored" } else { named(log.buoys) }
