@@ -88,8 +88,10 @@ fn Session.tally(self) -> Text { "{@bays_won.size.with_noun("bay", "bays")} won"
 
 pub fn Session.respond(edit self, line: Str) -> Text {
   // Just the orders that change a layout or the current bay are kept for the log.
-  claim if @number != old @number or @here.game.buoys != old @here.game.buoys {
-    @orders == old @orders + [line] or @orders == old @orders + [order_to_sail(@number)]
+  claim if command.parse(line) == :next and @number > old @number + 1 {
+    @orders == old @orders + [order_to_sail(@number)]
+  } else if @number != old @number or @here.game.buoys != old @here.game.buoys {
+    @orders == old @orders + [line]
   } else {
     @orders == old @orders
   }
@@ -195,6 +197,14 @@ fn Session.sail_to(edit self, number: BayNumber) {
 
 // Answers a `next` that the player typed.
 fn Session.sail_on(edit self, line: Str) -> Text {
+  claim if @number == old @number {
+    identical(self, old self)
+  } else if @number > old @number + 1 {
+    @orders == old @orders + [order_to_sail(@number)]
+  } else {
+    @orders == old @orders + [line]
+  }
+
   destination = first_unwon_after(@number, @bays_won) else return edge_of_the_world
   passed = destination - @number - 1
   @sail_to(destination)
