@@ -218,7 +218,14 @@ fn Session.sail_on(edit self, line: Str) -> Text {
 }
 
 fn first_unwon_after(start: BayNumber, won: Set<Int>) -> BayNumber? {
+  claim if result is some(found) { found > start and not won.has(found) }
+  claim every ahead: BayNumber {
+    if ahead > start and not won.has(ahead) { result is some(found) and found <= ahead }
+  }
+
   for number in start..Int.max_value() {
+    invariant every passed in start + 1..=number { won.has(passed) }
+
     if not won.has(number + 1) { return number + 1 }
   }
 
@@ -285,6 +292,28 @@ fn Session.list_bays(self) -> Text {
   }
 
   lines.join("\n")
+}
+
+// Typing `next` reaches the first unwon bay ahead, or changes nothing if there's none.
+pub proof fn next_finds_the_first_unwon_bay(before: Session, line: Str) {
+  require command.parse(line) == :next
+  claim if after_playing(before, line) returns after {
+    if after.number > before.number {
+      not after.bays_won.has(after.number)
+        and every passed in before.number + 1..after.number { before.bays_won.has(passed) }
+    } else {
+      identical(after, before)
+        and every ahead in before.number + 1..=Int.max_value() { before.bays_won.has(ahead) }
+    }
+  }
+}
+
+// Typing `next` costs the player no win, buoy or move to undo, in any bay.
+pub proof fn next_changes_no_bay(before: Session, line: Str) {
+  require command.parse(line) == :next
+  claim if after_playing(before, line) returns after {
+    after.bays_won == before.bays_won and every number: Int { is_kept(number, before, after) }
+  }
 }
 
 // The line that play has logged can be replayed, and has just the effect that the order had.
