@@ -76,20 +76,7 @@ pub fn order_to_sail(number: BayNumber) -> Text {
   claim if parse(result) returns order { order == :sail_to(number) }
 
   line = "bay {number}"
-  spec digits = decimal(number)
-  proof number_reads_back(number, 0)
-  proof decimal_back(number)
-  prove line.bytes == "bay ".bytes + digits
-  prove every c in digits { '0' <= c <= '9' }
-  prove line.lower_ascii() == line
-  prove line.bytes.find_bytes(",") is none
-  prove line.replace(",", " ") == line
-  prove line.bytes.word_start(0) == 0 and line.bytes.word_end(1) == 3
-  prove line.bytes[3..].word_start(0) == 1
-  prove line.bytes[3..].word_end(2) == digits.size + 1
-  prove line.bytes[3..].word_list() == [digits]
-  prove line.bytes.word_list() == ["bay".bytes, digits]
-  prove parsed_int(digits) == number
+  prove line.bytes.word_list() == ["bay".bytes, decimal(number)]
   line
 }
 

@@ -224,8 +224,6 @@ fn first_unwon_after(start: BayNumber, won: Set<Int>) -> BayNumber? {
   }
 
   for number in start..Int.max_value() {
-    invariant every passed in start + 1..=number { won.has(passed) }
-
     if not won.has(number + 1) { return number + 1 }
   }
 
