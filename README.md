@@ -41,7 +41,8 @@ Protests:
 | `survey F3` | Marks just the places from which a buoy would claim F3 |
 | `why F3` | Shows the squared distances that decide F3, and for a free square, what a buoy there would do |
 | `hint` | Says what to lift, or roughly where to anchor next. Ask again for the exact square |
-| `bays`, `bay 3`, `next` | Lists the bays, with your wins and where you have buoys out, or sails to another. Each keeps its buoys and its moves to undo |
+| `bays`, `bay 3` | Lists the bays, with your wins and where you have buoys out, or sails to one, won or not. Each keeps its buoys and its moves to undo |
+| `next` | Sails to the first bay after this one that you haven't won, charted or uncharted. It never goes back to an earlier one |
 | `save FILE` | Writes the voyage so far to a new log, and keeps it up from then on |
 | `help`, `quit` | Shows the rules and the chart's legend, or leaves |
 
@@ -61,6 +62,8 @@ A log is plain text, which you can edit between sittings. After its heading, eac
     anchor h2 and e3
     undo
 
+In a log, `next` always means the very next number, won or not, so older logs come back as you left them. When you type a `next` that passes bays, it's logged by where it took you, as in `bay 5`.
+
 Each order is on the disk before it's answered, and if it can't be written the game ends with status 1. A last line with no ending was cut short, and is dropped. `--log` refuses a file, with status 1 and the reason, if it lacks the heading, has any other kind of line or an order that the game would refuse, can't be read or written, or is being kept by another run. A refused file is left as it was.
 
 ## How far it's checked
@@ -73,13 +76,14 @@ Each order is on the disk before it's answered, and if it can't be written the g
 - A legal move is carried out exactly, and any other is refused, for a reason that's true, and changes nothing. A refusal asks you to lift a buoy only when there's one to lift, and lifting would free enough.
 - Undo brings back the layout from before the last move that changed it in this bay, on any visit. Unless it's refused, it always changes which squares hold your buoys. Moving a buoy to its own square keeps their order, and leaves nothing to undo.
 - When you come back to a bay, or sail to the one that you're in, your buoys, their order and your moves to undo are just as you left them, whatever you did elsewhere.
+- Typing `next` takes you to the lowest-numbered bay ahead that you haven't won, or changes nothing if there's none. Every bay keeps its win, its buoys and its moves to undo.
 - A square where a buoy would cause an incident is in no winning layout.
 - The search for a win comes to an end, and misses none. What it finds is legal, wins, keeps the buoys that it was given and adds as few as it can.
 - The bay that you're in can be won, and only with all of its buoys. That's because each bay is solved first: the story's when the program is built, and an invented one on your first visit, with unfit drafts thrown away.
 - A hint says that the bay is won just when it is, and asks you to lift something just when no win keeps all of your buoys. It picks exactly the buoys that cause incidents, or if there are none, as few as will let you win. A square that it points at is free, and is in a win with all of your buoys.
 - A move that wins a bay marks it as won. Only a winning layout in that bay can do so, and it stays won.
-- An order is kept for the log exactly when it changes a layout or the current bay, and any other leaves every bay's buoys and moves to undo alone. Replaying a kept order from the same position has just the effect that it had in play.
-- No line of a log, however edited, does anything to a layout or a win that typing it wouldn't.
+- An order is kept for the log exactly when it changes a layout or the current bay, and any other leaves every bay's buoys and moves to undo alone. Replaying the line that's kept, from the same position, has just the effect that the order had in play.
+- No line of a log, however edited, does anything to a layout or a win that typing it wouldn't. A log's `next` counts as typing `bay` and the following number.
 - With a log, a reply is printed only after the step that adds new orders to the file and syncs it has succeeded. That it's given the right lines is only tested.
 
 **The proofs stop** short of the text, both what's typed and what's printed. They don't say how long anything takes, and indexes and sums are still guarded at run time.
@@ -88,7 +92,7 @@ Each order is on the disk before it's answered, and if it can't be written the g
 - The chart, the protests' wording, `survey` and `why`. These are compared with a plain model of the rules, on 200 layouts in the story's bays.
 - That a hint's words name the squares that it picked, that its rough patch holds the exact square, and that following one hint after another wins.
 - That typing `lift` and a hint's list lifts exactly those buoys, and that any list of squares that the game prints can be typed back.
-- That a typed order makes the right move or sails to the right bay, what an arrival or `bays` says, and how a refusal is worded. Long sittings are compared with a plain logbook.
+- That a typed line is taken for the right move or sailing order, what an arrival or `bays` says, the count of bays that `next` says it passed, and how a refusal is worded. Long sittings are compared with a plain logbook.
 - That a whole log, written to a file and read back, brings back the voyage to the last answered order or the one under way. That's tried with simulated kills, power cuts, failing disks and racing runs, and with a real kill.
 - Which files `--log` and `save` refuse, and that those are left as they were.
 - That a log of 100,000 orders in 100 bays opens within five seconds.
