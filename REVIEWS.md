@@ -1,0 +1,41 @@
+# Reviews
+
+## 2027-01-08, at b07e12c
+
+Two bugs, both with a log that's disturbed during play. None was found in the puzzle, the hints or `next`.
+
+### Bugs
+
+**1. After the log is removed, `save` says that it's still kept, and the voyage is lost with no warning.**
+
+    { echo h3; sleep 1; rm v.log; printf 'save rescue.log\nquit\n'; } | tmp/main --log v.log
+
+- Right: `save` writes rescue.log, or else the run ends with status 1, as NOTES.md says for a log that has been removed. That refusal is for when "a log is being kept", and none is.
+- Seen: "The log is already kept in v.log.", a farewell with 1 bay won, and status 0. Neither file exists. `save v.log` gets the same reply.
+
+**2. An edit during play that keeps the log's length goes unnoticed, and the log may then be refused.** Start with no v.log. This changes one square in place, as an editor that writes over the file would:
+
+    { printf 'h3\nnext\nh2\n'; sleep 1
+      text=$(sed s/h2/g3/ v.log); echo "$text" > v.log
+      printf 'e3\nlift h2\n'; } | tmp/main --log v.log
+    tmp/main --log v.log
+
+- Right: the first run ends at `e3`, with status 1 and no reply. NOTES.md says so if the log has been "changed meanwhile".
+- Seen, three times in three: both orders are answered and logged, and it ends with 2 bays won and status 0. The second run refuses the log: "It goes wrong at line 6. You have no buoy at H2." With `h3` changed to `e4` instead, the log opens, with one win fewer. The edit is noticed if it comes before the run has logged anything.
+
+### For the owner to decide
+
+Each of these is as README.md or NOTES.md says, but could hurt a player who edits a log between sittings.
+
+- If an editor saves the log with no final line ending, its last order is erased from the file without a word. A heading and `h3` resumes with 0 bays won, and `h3` is gone. Should the welcome say what was dropped?
+- A `next` added by hand passes no won bay, so the lines after it can land in another bay than if they were typed. That's the open question in NOTES.md.
+- A log saved with a byte-order mark is refused with "It doesn't begin with the line…", though in an editor it seems to. Should the mark be accepted, or named?
+
+### What was tried
+
+- 40,000 random orders in 557 bays, against a separate model of ownership, protests, wins, undo, `survey`, `why`, `bays` and `next`, often following the hints. They had 1,072 `next`s that passed bays, 520 at the edge of the world, and 353 kills between orders, each followed by a resume. Nothing differed.
+- Logs that were empty, cut short, doubled, in CR LF, or had blank lines or zero bytes. Odd spellings of orders, typed and then resumed.
+- `save` and `--log` with links (dangling, looped and through folders), folders, a device, and long or odd names.
+- During play: a log moved, removed, replaced, cut or touched, its folder renamed, its link pointed elsewhere, and a second run through a hard link.
+- The game piped into itself, fed its own log, and printing into its own log.
+- Speed: bays 1 to 5,000 each arrive within 0.08 s, and the slowest of about 1,900 hints took 0.03 s. A log of 100,000 orders on a large territory opens in 1 s, or in 3.2 s if its 100 bays include the 98 slowest of those.
