@@ -68,7 +68,7 @@ Each order is on the disk before it's answered, and if it can't be written the g
 
 ## How far it's checked
 
-**Proved,** for every bay and layout, of the calls that return:
+**Proved,** for every bay and layout:
 - Water belongs to the nation with the strictly nearest flag, by exact squared distance. A tie between nations is nobody's.
 - A layout wins exactly when its waters all connect to the rowboat, and hold every required square and no forbidden one.
 - The squares under protest are exactly those that are forbidden but claimed, required but unclaimed, or cut off.
@@ -82,11 +82,11 @@ Each order is on the disk before it's answered, and if it can't be written the g
 - The bay that you're in can be won, and only with all of its buoys. That's because each bay is solved first: the story's when the program is built, and an invented one on your first visit, with unfit drafts thrown away.
 - A hint says that the bay is won just when it is, and asks you to lift something just when no win keeps all of your buoys. It picks exactly the buoys that cause incidents, or if there are none, as few as will let you win. A square that it points at is free, and is in a win with all of your buoys.
 - A move that wins a bay marks it as won. Only a winning layout in that bay can do so, and it stays won.
-- An order is kept for the log exactly when it changes a layout or the current bay, and any other leaves every bay's buoys and moves to undo alone. Replaying the line that's kept, from the same position, has just the effect that the order had in play.
+- An order is kept for the log exactly when it changes a layout or the current bay, and any other leaves every bay's buoys and moves to undo alone. Replaying that one line, from the same point in the voyage, has just the effect that the order had in play.
 - No line of a log, however edited, does anything to a layout or a win that typing it wouldn't. A log's `next` counts as typing `bay` and the following number.
-- With a log, a reply is printed only after the step that adds new orders to the file and syncs it has succeeded. That it's given the right lines is only tested.
+- With a log, a reply is printed only after the step that puts new orders on the disk has succeeded. That they're the right orders is only tested.
 
-**The proofs stop** short of the text, both what's typed and what's printed. They don't say how long anything takes, and indexes and sums are still guarded at run time.
+**The proofs don't cover** which move a line asks for, such as which buoys `clear` or a bare `E4` lifts, or the words and charts that are printed. They don't rule out a crash, or say how long anything takes. Nor do they say that a log's file is still there, and unchanged, while you play (see REVIEWS.md).
 
 **Only tested:**
 - The chart, the protests' wording, `survey` and `why`. These are compared with a plain model of the rules, on 200 layouts in the story's bays.
