@@ -1,7 +1,7 @@
 import tasks
 import server/scenarios {
-  CommandResult, becomes_true, main_host, read_file, read_file_bytes, remove_file, run_command,
-  set_disk_fault, start_command, write_file,
+  CommandResult, HostProcess, becomes_true, main_host, read_file, read_file_bytes, remove_file,
+  run_command, set_disk_fault, start_command, write_file,
 }
 
 test "each line is answered as it arrives, until the input ends" with scenarios {
@@ -205,6 +205,43 @@ test "save is refused for the first reason that applies, and play goes on" with 
     expect last_replies(run_command("--log ./b.log", "save other.log\n"), 1)
       == ["The log is already kept in ./b.log."]
     expect read_file("notes.txt") == "Buy oars.\n" and read_file("other.log") is none
+  })
+}
+
+// Types the lines, and returns what's printed in the next second, without the space around it.
+fn ask(process: HostProcess, lines: Str) -> Text {
+  _ = tasks.sleep(1s)
+  seen = process.stdout().size
+  process.type_text("{lines}\n")
+  _ = tasks.sleep(1s)
+  process.stdout()[seen..].trim()
+}
+
+test "save rescues a voyage whose log was removed, under the old name or another" with scenarios {
+  scenarios.run(main, autostart: false, () => {
+    process = start_command("--log v.log")
+    _ = ask(process, "h3")
+    remove_file("v.log")
+    name = each("rescue.log", "v.log")
+    expect ask(process, "save {name}") == "The log is now kept in {name}."
+    expect ask(process, "quit") == "The Republic ships its oars, with 1 bay won."
+    expect process.wait_for_exit(1s) == 0
+    expect run_command("--log {name}").stdout.contains("The log shows 1 bay won.")
+  })
+}
+
+test "quitting with a log that was removed fails, even after a save that's refused" with scenarios {
+  scenarios.run(main, autostart: false, () => {
+    process = start_command("--log v.log")
+    _ = ask(process, "h3")
+    remove_file("v.log")
+    if each(false, true) {
+      expect ask(process, "save") == "Name a file, as in save voyage.log."
+      expect ask(process, "save nowhere/a.log") == "The log can't be written to nowhere/a.log."
+    }
+
+    expect ask(process, "quit") == "" and process.wait_for_exit(1s) == 1
+    expect process.stderr().starts_with("rowboat: The log can't be kept up: v.log: ")
   })
 }
 
