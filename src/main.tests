@@ -1,3 +1,5 @@
+import io
+import system
 import tasks
 import server/scenarios {
   CommandResult, HostProcess, becomes_true, main_host, read_file, read_file_bytes, remove_file,
@@ -208,11 +210,12 @@ test "save is refused for the first reason that applies, and play goes on" with 
   })
 }
 
-// Types the lines, and returns what's printed in the next second, without the space around it.
-fn ask(process: HostProcess, lines: Str) -> Text {
+// Types the lines, or ends the input if they're none. Returns what's printed in the next second,
+// without the space around it.
+fn ask(process: HostProcess, lines: Str?) -> Text {
   _ = tasks.sleep(1s)
   seen = process.stdout().size
-  process.type_text("{lines}\n")
+  if lines is some(typed) { process.type_text("{typed}\n") } else { process.close_input() }
   _ = tasks.sleep(1s)
   process.stdout()[seen..].trim()
 }
@@ -313,5 +316,93 @@ test "runs that race for one log lose none of each other's orders" with scenario
     keepers =
       results[..2].count(result => result.exit_code == 0) + results[2].stdout.count("now kept")
     expect read_file("a.log") == heading + "next\n".repeat(keepers)
+  })
+}
+
+// What someone else might do to a log during play.
+type Meddling = remove | move_away | swap_for_copy | add_line | cut_last_byte
+
+fn meddle(how: Meddling, name: Str) {
+  path = system.any_path(name)
+  main_host().run_function(() => {
+    contents = io.read(path)
+    match how {
+      :remove => io.remove(path)
+      :move_away => io.rename(path, "moved.log")
+      :swap_for_copy => io.save(path, contents)
+      :add_line => io.open_to_write(path).add("next\n")
+      :cut_last_byte => io.open_to_write(path).resize(max(contents.size - 1, 0))
+    }
+  })
+}
+
+type Step = play | look | save_again | save_elsewhere | meddle(Meddling)
+
+// A run with a log, and what the player knows about that file.
+data Sitting {
+  process: HostProcess,
+  name: Text = "a.log",
+  voyage: Text,                // what the log should hold
+  is_first_file: Bool = true,  // whether the name still leads to the file that the run opened
+}
+
+fn Sitting.is_kept(self) -> Bool { @is_first_file and read_file(@name) == @voyage }
+
+// Expects the lines to end the run with an explanation and no reply, and the file to be left alone.
+fn Sitting.expect_failure(self, lines: Str?) {
+  before = read_file_bytes(@name)
+  expect ask(@process, lines) == "" and @process.wait_for_exit(1s) == 1
+  expect @process.stderr().starts_with("rowboat: The log can't be kept up: {@name}: ")
+  expect read_file_bytes(@name) == before
+}
+
+fn Sitting.save(edit self, name: Str) {
+  (was_kept, before) = (@is_kept(), read_file_bytes(name))
+  reply = ask(@process, "save {name}")
+  if was_kept {
+    expect reply == "The log is already kept in {@name}." and read_file_bytes(name) == before
+  } else if before is not none {
+    expect reply == "There's already a file named {name}." and read_file_bytes(name) == before
+  } else {
+    expect reply == "The log is now kept in {name}."
+    self = Sitting { process: @process, name, voyage: @voyage }
+    expect @is_kept()
+  }
+}
+
+test "whatever is done to a log, it's said to be kept just when it has the whole voyage" (
+  steps: List<Step>,
+  is_resumed: Bool,
+  types_quit: Bool,
+) with scenarios {
+  set_time_limit(120s)
+  scenarios.run(main, autostart: false, () => {
+    voyage = if is_resumed { "{heading}h3\nclear\n" } else { heading }
+    if is_resumed { write_file("a.log", voyage) }
+    var sitting = Sitting { process: start_command("--log a.log"), voyage }
+    for index, step in steps {
+      _ = tasks.sleep(1s)
+      match step {
+        :play => {
+          if not sitting.is_kept() { return sitting.expect_failure("e4") }
+          expect ask(sitting.process, "e4").contains("Buoys: ")
+          sitting.voyage.add("e4\n")
+          expect sitting.is_kept()
+        }
+        :look => expect ask(sitting.process, "look\nbay 1\na1").count("Buoys: ") == 2
+        :save_again => sitting.save(sitting.name)
+        :save_elsewhere => sitting.save("{index}.log")
+        :meddle(how) => if read_file_bytes(sitting.name) is not none {
+          meddle(how, sitting.name)
+          if how is :remove | :move_away | :swap_for_copy { sitting.is_first_file = false }
+        }
+      }
+    }
+
+    _ = tasks.sleep(1s)
+    ending: Str? = if types_quit { "quit" } else { none }
+    if not sitting.is_kept() { return sitting.expect_failure(ending) }
+    expect ask(sitting.process, ending).starts_with("The Republic ships its oars")
+    expect sitting.process.wait_for_exit(1s) == 0 and sitting.is_kept()
   })
 }
