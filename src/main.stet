@@ -55,13 +55,14 @@ fn answer(order: Str, edit session: Session, edit log: ShipsLog?) {
   if edit log is some(kept) {
     flush_replies()
     kept.keep_up(session.orders)
+    if session.is_over { kept.verify() }
   }
 
   Console.print("\n{reply}\n")
 }
 
 fn save(name: Str, session: Session, edit log: ShipsLog?) -> Text {
-  if log is some(kept) { return "The log is already kept in {kept.name}." }
+  if log is some(kept) and kept.is_intact() { return "The log is already kept in {kept.name}." }
   if name.is_empty() { return "Name a file, as in save voyage.log." }
   flush_replies()
   log = ships_log.create(name, session.orders) catch e {

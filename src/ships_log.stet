@@ -8,7 +8,9 @@ const heading = "Ship's log of the Republic of Rowboat"
 // A log that this run is keeping. No other run can keep it until this is dropped.
 pub type ShipsLog {
   pub readonly name: Text,  // as the player gave it
+  path: Path,
   file: io.Appender,
+  contents: List<u8>,  // what the file holds, unless someone else has changed it
   order_count: Size,
 }
 
@@ -49,7 +51,7 @@ fn open(name: Str, path: Path) -> (ShipsLog, Session) {
 
   // An order that was cut short is dropped only now that the log can't be refused.
   if whole_lines.size < file.size { file.cut_to(whole_lines.size) }
-  (ShipsLog { name, file, order_count: session.orders.size }, session)
+  (ShipsLog { name, path, file, contents: whole_lines, order_count: session.orders.size }, session)
 }
 
 // This reads no further than it has to, since some other kind of file could be of any size.
@@ -84,7 +86,7 @@ pub fn create(name: Str, orders: [Text]) -> ShipsLog {
   io.save_new(path, contents, wait: 0s)
   file = io.open_appender(path, wait: 0s)
   if file.size != contents.size { fail io.error(path, :changed) }  // Another run got in first.
-  ShipsLog { name, file, order_count: orders.size }
+  ShipsLog { name, path, file, contents: contents.into_bytes(), order_count: orders.size }
 }
 
 // Adds those of the voyage's orders that it doesn't have yet, and waits until they're on the disk.
@@ -97,9 +99,27 @@ pub fn ShipsLog.keep_up(edit self, orders: [Text]) {
   claim if succeeds { @order_count == orders.size }
 
   if orders.size == @order_count { return }
-  @file.add(as_lines(orders[@order_count..]))
+  lines = as_lines(orders[@order_count..])
+  @file.add(lines)
+  @contents.extend(lines)
   @file.sync()
   @order_count = orders.size
+}
+
+// Fails with `changed` if the log has been moved, removed, replaced or changed. This reads all of
+// it.
+pub fn ShipsLog.verify(self) {
+  named = io.stat(@path) else fail io.error(@path, :changed)
+  is_unchanged = named.is_same_file(@file.file.stat())
+    and named.size == @contents.size
+    and @file.file.read_all() == @contents
+  if not is_unchanged { fail io.error(@path, :changed) }
+}
+
+// A log that can't be read can't be relied on either.
+pub fn ShipsLog.is_intact(self) -> Bool {
+  @verify() catch _ { return false }
+  true
 }
 
 fn as_lines(orders: [Text]) -> Text { orders.map(order => "{order}\n").join("") }
