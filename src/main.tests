@@ -1,3 +1,4 @@
+import file_details
 import io
 import system
 import tasks
@@ -245,6 +246,28 @@ test "quitting with a log that was removed fails, even after a save that's refus
 
     expect ask(process, "quit") == "" and process.wait_for_exit(1s) == 1
     expect process.stderr().starts_with("rowboat: The log can't be kept up: v.log: ")
+  })
+}
+
+test "an edit that keeps the log's length ends the run at the next order" with scenarios {
+  scenarios.run(main, autostart: false, () => {
+    process = start_command("--log v.log")
+    _ = ask(process, "h3\nnext\nh2")
+    edited = "{heading}h3\nnext\ng3\n"
+    main_host().run_function(() => io.open_to_write("v.log").write_at(0, edited))
+    expect ask(process, "e3\nlift h2") == "" and process.wait_for_exit(1s) == 1
+    expect read_file("v.log") == edited
+  })
+}
+
+test "a log that's touched before the sitting's first order is still kept up" with scenarios {
+  scenarios.run(main, autostart: false, () => {
+    (arguments, opening) = each(("--log v.log", "look"), ("", "save v.log"))
+    process = start_command(arguments)
+    _ = ask(process, opening)
+    now = system.FileTime.of(Clock.now())
+    main_host().run_function(() => file_details.set_times("v.log", now, now))
+    expect ask(process, "h3").contains("recognized") and read_file("v.log") == "{heading}h3\n"
   })
 }
 
