@@ -343,18 +343,48 @@ test "runs that race for one log lose none of each other's orders" with scenario
 }
 
 // What someone else might do to a log during play.
-type Meddling = remove | move_away | swap_for_copy | add_line | cut_last_byte
+type Meddling =
+  | remove
+  | move_away
+  | swap_for_copy
+  | add_line
+  | cut_last_byte
+  | edit_byte(at: u8)
+  | edit_and_backdate(at: u8)
+  | write_same_bytes
+  | touch
+  | back_up
+  | deny_access
 
 fn meddle(how: Meddling, name: Str) {
   path = system.any_path(name)
   main_host().run_function(() => {
-    contents = io.read(path)
+    before = file_details.metadata(path, follow: true) else panic("the log exists")
+    if before.mode == 0 { file_details.chmod(path, 0o644) }
+    var contents = io.read(path)
+    if how is :edit_byte(at) | :edit_and_backdate(at) and not contents.is_empty() {
+      contents[Int(at) % contents.size] ^= 1
+    }
+
+    now = system.FileTime.of(Clock.now())
     match how {
       :remove => io.remove(path)
       :move_away => io.rename(path, "moved.log")
       :swap_for_copy => io.save(path, contents)
       :add_line => io.open_to_write(path).add("next\n")
       :cut_last_byte => io.open_to_write(path).resize(max(contents.size - 1, 0))
+      :edit_byte(_) | :write_same_bytes => io.open_to_write(path).write_at(0, contents)
+      :edit_and_backdate(_) => {
+        io.open_to_write(path).write_at(0, contents)
+        file_details.set_times(path, before.modified, before.accessed)
+      }
+      :touch => file_details.set_times(path, now, now)
+      :back_up => {
+        io.copy_file(path, "copy.bak")
+        io.remove("link.bak")
+        file_details.make_hard_link(path, "link.bak")
+      }
+      :deny_access => file_details.chmod(path, 0)
     }
   })
 }
@@ -427,5 +457,28 @@ test "whatever is done to a log, it's said to be kept just when it has the whole
     if not sitting.is_kept() { return sitting.expect_failure(ending) }
     expect ask(sitting.process, ending).starts_with("The Republic ships its oars")
     expect sitting.process.wait_for_exit(1s) == 0 and sitting.is_kept()
+  })
+}
+
+test "each thing that's done to a log stops the next order just when it changes the log" (
+  how: Meddling,
+) with scenarios {
+  set_time_limit(120s)
+  scenarios.run(main, autostart: false, () => {
+    (arguments, opening, orders) = each(
+      ("--log a.log", "look", ""),
+      ("--log a.log", "h3", "h3\n"),
+      ("", "h3\nsave a.log", "h3\n"),
+      ("", "save a.log\nh3", "h3\n"),
+    )
+    process = start_command(arguments)
+    _ = ask(process, opening)
+    meddle(how, "a.log")
+    if how is :write_same_bytes | :touch | :back_up | :deny_access {
+      expect ask(process, "next\nquit").starts_with("Bay 2") and process.wait_for_exit(1s) == 0
+      expect read_file("a.log") == "{heading}{orders}next\n"
+    } else {
+      Sitting { process, voyage: heading + orders }.expect_failure("next")
+    }
   })
 }
