@@ -18,7 +18,7 @@
 12. A file that's refused is left exactly as it was.
 13. Typing `next` never takes me to a bay that I've won, and never passes one that I haven't.
 14. A bay that I pass keeps its buoys and its moves to undo.
-15. If I quit with a log and status 0, it holds my whole voyage.
+15. If I quit with a log and status 0, it holds my whole voyage, within README.md's limit on noticing edits.
 
 ## Other rules
 - A nation's own flags don't tie. Only a tie between different nations leaves water to nobody.
@@ -45,9 +45,9 @@
 - `save` isn't a move, and doesn't affect hints. It's refused for the first of these: a log is being kept, there's no name, the file exists, or it can't be written.
 - The name is all that follows the word `save`, trimmed, so a comma there is part of it. It can be any path, and `~` isn't expanded.
 - `save` writes the whole voyage or no file. If the new file then can't be synced or locked, the reply is that it can't be written, and the file stays, though it isn't kept up.
-- Play adds a line to the log for just those orders that change a layout or the current bay, as they were typed, except that a `next` that passes bays is written as `bay` and the number that it reached. Each is on the disk before its reply is printed. If it can't be written, or the log has been moved, removed or changed meanwhile, the run ends with status 1 and no reply. So does a run with a log whose replies can't be written.
+- Play adds a line to the log for just those orders that change a layout or the current bay, as they were typed, except that a `next` that passes bays is written as `bay` and the number that it reached. Each is on the disk before its reply is printed. If it can't be written, or the log has been moved, removed, replaced or changed meanwhile, the run ends with status 1 and no reply, and leaves the file as it is. So does a run with a log whose replies can't be written.
 - A log that has been moved, removed, replaced or changed during play isn't being kept, and nor is one that can no longer be read. `save` then works as if there were no log, and writes earlier sittings too. Until one succeeds, `quit` and the end of the input end the run with status 1 and no farewell. Orders that wouldn't be logged are answered as usual.
-- The log is judged as it is at each order, so one that has been put back just as it was is kept again. A copy in its place is a replacement.
+- Only a log's bytes count as a change, so touching it, backing it up or changing its permissions doesn't stop play. One that has been put back just as it was is kept again, but a copy in its place is a replacement.
 - A log may hold an order that changes nothing, such as `clear` with no buoys out, but not one that the game would refuse, such as `undo` with no move to take back. Its lines may end in LF or CR LF.
 - A last line with no ending is ignored, whatever it holds, and is dropped once the rest of the log has been accepted.
 - A log of 100,000 orders in 100 bays opens within five seconds, and doesn't slow play.

@@ -1,5 +1,6 @@
 import file_details
 import io
+import sim
 import system
 import tasks
 import server/scenarios {
@@ -480,5 +481,26 @@ test "each thing that's done to a log stops the next order just when it changes 
     } else {
       Sitting { process, voyage: heading + orders }.expect_failure("next")
     }
+  })
+}
+
+test "a change in the very middle of an order is noticed by the end of the run" with scenarios {
+  set_time_limit(120s)
+  scenarios.run(main, autostart: false, () => {
+    process = start_command("--log a.log")
+    _ = ask(process, "h3")
+    operation = each(1..=20)
+    how = each(Meddling.edit_byte(38), :remove, :swap_for_copy, :add_line, :cut_last_byte)
+    (_, meddled) = sim.pause_at_file_operation(
+      operation,
+      1m,
+      () => ask(process, "next"),
+      _ => meddle(how, "a.log"),
+    )
+
+    if operation == 1 { expect meddled is not none }
+    if operation == 20 { expect meddled is none }  // So no operation was left out.
+    process.close_input()
+    expect process.wait_for_exit(1s) == if meddled is none { 0 } else { 1 }
   })
 }

@@ -1,4 +1,5 @@
 // The file that keeps a voyage between sittings: a heading, and then one order on each line.
+import file_details
 import io
 import system
 import ./session { Session }
@@ -12,6 +13,40 @@ pub type ShipsLog {
   file: io.Appender,
   contents: List<u8>,  // what the file holds, unless someone else has changed it
   order_count: Size,
+  stamp: Stamp? = none,  // just after this run's latest order was added
+}
+
+// What the disk says of the file that has a log's name. An edit changes it, even one that puts
+// `modified` back, unless it comes within a tick of the disk's clock. But so does a mere touch.
+data Stamp {
+  device: Int,
+  inode: Int,
+  size: Int,
+  modified: system.FileTime,
+  changed: system.FileTime,
+}
+
+fn Stamp.new(path: Path) -> Stamp {
+  found = file_details.metadata(path, follow: true) else fail io.error(path, :changed)
+  Stamp {
+    device: found.device,
+    inode: found.inode,
+    size: found.size,
+    modified: found.modified,
+    changed: found.changed,
+  }
+}
+
+fn ShipsLog.new(
+  name: Str,
+  path: Path,
+  take file: io.Appender,
+  contents: [u8],
+  order_count: Size,
+) -> ShipsLog {
+  // Until its first write, an appender takes a mere touch for an edit. This counts as that write.
+  file.add("")
+  ShipsLog { name, path, file, contents, order_count }
 }
 
 // Why a file can't be resumed, in a sentence that follows its name.
@@ -27,7 +62,7 @@ pub fn resume(name: Str, path: Path) -> (ShipsLog, Session) {
 
 fn open(name: Str, path: Path) -> (ShipsLog, Session) {
   // A file that has anything in it isn't changed until all of it has been accepted.
-  claim before io.Appender.add(appender, _) { appender.size == 0 }
+  claim before io.Appender.add(appender, data) { appender.size == 0 or data.is_empty() }
   claim before io.Appender.cut_to(_, _) { has_heading returned true and replay returned _ }
 
   // A new log appears whole, since one with half a heading would be refused from then on.
@@ -51,7 +86,7 @@ fn open(name: Str, path: Path) -> (ShipsLog, Session) {
 
   // An order that was cut short is dropped only now that the log can't be refused.
   if whole_lines.size < file.size { file.cut_to(whole_lines.size) }
-  (ShipsLog { name, path, file, contents: whole_lines, order_count: session.orders.size }, session)
+  (ShipsLog(name, path, file, whole_lines, session.orders.size), session)
 }
 
 // This reads no further than it has to, since some other kind of file could be of any size.
@@ -86,7 +121,7 @@ pub fn create(name: Str, orders: [Text]) -> ShipsLog {
   io.save_new(path, contents, wait: 0s)
   file = io.open_appender(path, wait: 0s)
   if file.size != contents.size { fail io.error(path, :changed) }  // Another run got in first.
-  ShipsLog { name, path, file, contents: contents.into_bytes(), order_count: orders.size }
+  ShipsLog(name, path, file, contents, orders.size)
 }
 
 // Adds those of the voyage's orders that it doesn't have yet, and waits until they're on the disk.
@@ -99,9 +134,11 @@ pub fn ShipsLog.keep_up(edit self, orders: [Text]) {
   claim if succeeds { @order_count == orders.size }
 
   if orders.size == @order_count { return }
+  if Stamp(@path) != @stamp { @verify() }  // Reading a long log at every order would slow play.
   lines = as_lines(orders[@order_count..])
   @file.add(lines)
   @contents.extend(lines)
+  @stamp = Stamp(@path)  // This can't wait for the sync, or an edit meanwhile would pass for ours.
   @file.sync()
   @order_count = orders.size
 }

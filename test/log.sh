@@ -19,6 +19,48 @@ printf 'undo\n' | timeout 5 "$PROGRAM" --log long.log > out
 grep -q 'Buoys: N3, G6, H2, K3 and B2' out
 test "$(wc -l < long.log)" = 100002
 
+# Waits until the file `out` has this many replies that show the buoys.
+await_replies() {
+  for _ in $(seq 600); do
+    if test "$(grep -c '^Buoys: ' out)" = "$1"; then return; fi
+    sleep 0.1
+  done
+  return 1
+}
+
+# Play doesn't read that log again for each order, and goes on after a touch, a backup and new
+# permissions. But an edit that keeps its length and its time ends the run at the next order.
+mkfifo typed
+: > out
+"$PROGRAM" --log long.log < typed > out 2> error &
+player=$!
+exec 3> typed
+await_replies 1
+for count in 101 201; do
+  touch long.log
+  cp -p long.log backup.log
+  chmod 600 long.log
+  yes b2 | head -n 100 >&3
+  await_replies "$count"
+done
+
+if test -r "/proc/$player/io"; then
+  test "$(sed -n 's/^rchar: //p' "/proc/$player/io")" -lt $((10 * $(wc -c < long.log)))
+fi
+
+sleep 2  # This is the longest tick that a disk's clock has.
+sed 's/^bay 50$/bay 51/' long.log > edited.log
+touch -r long.log edited.log
+cp -p edited.log long.log
+echo b2 >&3
+exec 3>&-
+status=0
+wait "$player" || status=$?
+test "$status" = 1
+await_replies 201
+grep -q "can't be kept up: long.log" error
+cmp edited.log long.log
+
 # A run is killed while orders pour in. Its log is at most one order ahead of its replies.
 mkfifo orders
 yes e4 | head -n 1000000 > orders &
