@@ -99,6 +99,23 @@ test "a log with no whole order gets the usual welcome" with scenarios {
   })
 }
 
+test "a last line with no ending is dropped, and the welcome says so just once" with scenarios {
+  scenarios.run(main, autostart: false, () => {
+    write_file("v.log", "{heading}h3")
+    expect run_command("--log v.log", "bays\nh3\n").stdout.contains(
+      "nobody's.\n\nLine 2 of the log had no line ending, so it was dropped.\nType a square,"
+    )
+    second = run_command("--log v.log", "next\n").stdout
+    expect second.contains("Type next to sail on.\n\nWelcome back. The log shows 1 bay won.")
+
+    write_file("v.log", "{heading}h3\nnext\nh")
+    expect run_command("--log v.log", "h2 e3\n").stdout.contains(
+      "\n\nLine 4 of the log had no line ending, so it was dropped.\nWelcome back. The log shows 1"
+    )
+    expect read_file("v.log") == "{heading}h3\nnext\nh2 e3\n"
+  })
+}
+
 fn expect_refusal(reason: Str) {
   before = read_file_bytes("a.log")
   expect run_command("--log a.log", "h3\n")
