@@ -116,6 +116,36 @@ test "a last line with no ending is dropped, and the welcome says so just once" 
   })
 }
 
+test "resuming takes bytes out of a log just when the welcome says so" (
+  ends_in_crlf: List<Bool>,
+  rest: List<u8>,
+) with scenarios {
+  set_time_limit(120s)
+  scenarios.run(main, autostart: false, () => {
+    var whole = Text(heading)
+    for is_crlf in ends_in_crlf {
+      whole.add(if is_crlf { "e4\r\n" } else { "e4\n" })
+    }
+
+    write_file("a.log", whole)
+    usual = run_command("--log a.log").stdout
+    expect not usual.contains("dropped")
+
+    tail = concat([each("", "\r", " ", "h3"), rest.filter(byte => byte != '\n')])
+    write_file("a.log", concat([whole, tail]))
+    notice = if tail.is_empty() {
+      ""
+    } else {
+      "Line {ends_in_crlf.size + 2} of the log had no line ending, so it was dropped.\n"
+    }
+
+    last_line = if ends_in_crlf.is_empty() { "Type a square," } else { "Welcome back." }
+    expect run_command("--log a.log")
+      == CommandResult { stdout: usual.replace(last_line, notice + last_line) }
+    expect read_file("a.log") == whole
+  })
+}
+
 fn expect_refusal(reason: Str) {
   before = read_file_bytes("a.log")
   expect run_command("--log a.log", "h3\n")
