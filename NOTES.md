@@ -19,6 +19,7 @@
 13. Typing `next` never takes me to a bay that I've won, and never passes one that I haven't.
 14. A bay that I pass keeps its buoys and its moves to undo.
 15. If I quit with a log and status 0, it holds my whole voyage, within README.md's limit on noticing edits.
+16. The welcome reports a dropped line just when there was one.
 
 ## Other rules
 - A nation's own flags don't tie. Only a tie between different nations leaves water to nobody.
@@ -49,5 +50,5 @@
 - A log that has been moved, removed, replaced or changed during play isn't being kept, and nor is one that can no longer be read. `save` then works as if there were no log, and writes earlier sittings too. Until one succeeds, `quit` and the end of the input end the run with status 1 and no farewell. Orders that wouldn't be logged are answered as usual.
 - Only a log's bytes count as a change, so touching it, backing it up or changing its permissions doesn't stop play. One that has been put back just as it was is kept again, but a copy in its place is a replacement.
 - A log may hold an order that changes nothing, such as `clear` with no buoys out, but not one that the game would refuse, such as `undo` with no move to take back. Its lines may end in LF or CR LF.
-- A last line with no ending is ignored, whatever it holds, and is dropped once the rest of the log has been accepted.
+- A last line with no ending is ignored, whatever it holds, and is dropped once the rest of the log has been accepted. Directly above the welcome's last line comes "Line 2 of the log had no line ending, so it was dropped.", where the heading is line 1.
 - A log of 100,000 orders in 100 bays opens within five seconds, and doesn't slow play.

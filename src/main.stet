@@ -25,7 +25,7 @@ fn main() -> u8 {
 
 fn play(take session: Session, take log: ShipsLog?) -> u8 {
   var input = io.stdin()
-  Console.print("{session.welcome()}\n")
+  Console.print("{session.welcome(log?.dropped_line)}\n")
   while not session.is_over {
     line = input.read_line() catch e { return io.report(1, "rowboat: {e}") }
 

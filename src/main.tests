@@ -62,6 +62,7 @@ test "a log can spell its orders any way, and its last one can be cut short" wit
     write_file("story.log", story + each("bay 1", "bay 1\r", "lif"))
     first = run_command("--log story.log", "undo\nmove b2 g3\n").stdout
     expect first.contains("Buoys: N3, G6, H2, K3 and C2,") and first.contains("shows 7 bays won.")
+    expect first.contains("\n\nLine 22 of the log had no line ending, so it was dropped.\nWelcome")
     expect first.count("United Nations") == 1 and first.ends_with("with 8 bays won.\n\n")
     expect read_file("story.log") == "{story}undo\nmove b2 g3\n"
 
@@ -92,10 +93,17 @@ test "a next that passes bays is logged by its destination, and resumes there" w
   })
 }
 
+fn dropped_notice(line_number: Int) -> Text {
+  "Line {line_number} of the log had no line ending, so it was dropped.\n"
+}
+
 test "a log with no whole order gets the usual welcome" with scenarios {
   scenarios.run(main, autostart: false, () => {
-    write_file("a.log", heading + each("", "h3"))
-    expect run_command("--log a.log") == run_command("")
+    (tail, notice) = each(("", ""), ("h3", dropped_notice(2)))
+    write_file("a.log", heading + tail)
+    usual = run_command("").stdout
+    expect run_command("--log a.log")
+      == CommandResult { stdout: usual.replace("Type a square,", "{notice}Type a square,") }
   })
 }
 
@@ -133,11 +141,7 @@ test "resuming takes bytes out of a log just when the welcome says so" (
 
     tail = concat([each("", "\r", " ", "h3"), rest.filter(byte => byte != '\n')])
     write_file("a.log", concat([whole, tail]))
-    notice = if tail.is_empty() {
-      ""
-    } else {
-      "Line {ends_in_crlf.size + 2} of the log had no line ending, so it was dropped.\n"
-    }
+    notice = if tail.is_empty() { "" } else { dropped_notice(ends_in_crlf.size + 2) }
 
     last_line = if ends_in_crlf.is_empty() { "Type a square," } else { "Welcome back." }
     expect run_command("--log a.log")
@@ -338,8 +342,16 @@ test "help explains save and --log" with scenarios {
 // Each of these changes the voyage, and is answered with one line about the buoys.
 const course: List<Text> = ["h3", "next", "e3 d3", "undo", "bay 1"]
 
-// What the game prints when it resumes the log, and looks around.
-fn view_of(name: Str) -> CommandResult { run_command("--log {name}", "bays\nbay 2\nundo\nundo\n") }
+// What the game prints when it resumes the log, and looks around. If the log was cut short, it has
+// to say so, and that line is left out.
+fn view_of(name: Str) -> CommandResult {
+  contents = read_file_bytes(name) else []
+  view = run_command("--log {name}", "bays\nbay 2\nundo\nundo\n")
+  if contents.is_empty() or contents.ends_with("\n") { return view }
+  notice = dropped_notice(contents.split('\n').count())
+  expect view.stdout.count(notice) == 1
+  CommandResult { ..view, stdout: view.stdout.replace(notice, "") }
+}
 
 fn view_after(order_count: Size) -> CommandResult {
   write_file(

@@ -72,14 +72,20 @@ spec fn is_kept(number: Int, before: Session, after: Session) -> Bool {
 
 pub fn Session.new() -> Session { Session { here: Station(1) } }
 
-pub fn Session.welcome(self) -> Text {
+pub fn Session.welcome(self, dropped_line: Int? = none) -> Text {
+  notice = if dropped_line is some(number) {
+    "Line {number} of the log had no line ending, so it was dropped.\n"
+  } else {
+    ""
+  }
+
   invitation = if @orders.is_empty() {
     "Type a square, such as E4, to anchor a buoy there. Type help for the rest."
   } else {
     "Welcome back. The log shows {@tally()}. Type bays for the list."
   }
 
-  "THE REPUBLIC OF ROWBOAT\n\n{rules}\n\n{chart.legend}\n\n{@arrival()}\n\n{invitation}"
+  "THE REPUBLIC OF ROWBOAT\n\n{rules}\n\n{chart.legend}\n\n{@arrival()}\n\n{notice}{invitation}"
 }
 
 fn Session.farewell(self) -> Text { "The Republic ships its oars, with {@tally()}." }

@@ -8,7 +8,8 @@ const heading = "Ship's log of the Republic of Rowboat"
 
 // A log that this run is keeping. No other run can keep it until this is dropped.
 pub type ShipsLog {
-  pub readonly name: Text,  // as the player gave it
+  pub readonly name: Text,                 // as the player gave it
+  pub readonly dropped_line: Int? = none,  // the number of a last line that had no ending
   path: Path,
   file: io.Appender,
   contents: List<u8>,  // what the file holds, unless someone else has changed it
@@ -83,10 +84,15 @@ fn open(name: Str, path: Path) -> (ShipsLog, Session) {
   contents = file.file.read_all()
   whole_lines = contents[..(contents.find_last('\n') else 0) + 1]
   session = replay(whole_lines.utf8_lossy())
+  var log = ShipsLog(name, path, file, whole_lines, session.orders.size)
 
   // An order that was cut short is dropped only now that the log can't be refused.
-  if whole_lines.size < file.size { file.cut_to(whole_lines.size) }
-  (ShipsLog(name, path, file, whole_lines, session.orders.size), session)
+  if whole_lines.size < contents.size {
+    log.file.cut_to(whole_lines.size)
+    log.dropped_line = whole_lines.count(byte => byte == '\n') + 1
+  }
+
+  (log, session)
 }
 
 // This reads no further than it has to, since some other kind of file could be of any size.
