@@ -102,3 +102,24 @@ done
 name=$(printf 'caf\351.log')
 printf 'h3\nsave %s\n' "$name" | "$PROGRAM" > out
 "$PROGRAM" --log "$name" < /dev/null | grep -q 'The log shows 1 bay won'
+
+# With a log, a run whose output runs out of room ends with status 1, even in the farewell.
+(ulimit -f 16; trap '' XFSZ; head -c 100000 /dev/zero > out 2> error) || true
+limit=$(wc -c < out)  # Shells differ in the unit of that limit.
+for input in 'quit\n' '' 'h3\nquit\n' 'save a.log\n'; do
+  case $input in save*) options= ;; *) options='--log a.log' ;; esac
+  rm -f a.log
+  size=$(printf "$input" | "$PROGRAM" $options | wc -c)
+  for missing in 0 1 20 60; do
+    rm -f a.log
+    head -c $((limit - size + missing)) /dev/zero > out
+    status=0
+    (ulimit -f 16; printf "$input" | "$PROGRAM" $options >> out 2> error) || status=$?
+    if test "$missing" = 0; then
+      test "$status" = 0
+    else
+      test "$status" = 1
+      grep -q "^rowboat: The log can't be kept up: standard output: " error
+    fi
+  done
+done
