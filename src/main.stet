@@ -24,6 +24,11 @@ fn main() -> u8 {
 }
 
 fn play(take session: Session, take log: ShipsLog?) -> u8 {
+  // With a log, a run only ends well if all that it printed has been written.
+  claim result != 0
+    or ShipsLog.keep_up never called
+    or after Console.print(_) returned _ { Stdout.flush returned :done }
+
   var input = io.stdin()
   Console.print("{session.welcome(log?.dropped_line)}\n")
   while not session.is_over {
