@@ -46,7 +46,7 @@
 - `save` isn't a move, and doesn't affect hints. It's refused for the first of these: a log is being kept, there's no name, the file exists, or it can't be written.
 - The name is all that follows the word `save`, trimmed, so a comma there is part of it. It can be any path, and `~` isn't expanded.
 - `save` writes the whole voyage or no file. If the new file then can't be synced or locked, the reply is that it can't be written, and the file stays, though it isn't kept up.
-- Play adds a line to the log for just those orders that change a layout or the current bay, as they were typed, except that a `next` that passes bays is written as `bay` and the number that it reached. Each is on the disk before its reply is printed. If it can't be written, or the log has been moved, removed, replaced or changed meanwhile, the run ends with status 1 and no reply, and leaves the file as it is. So does a run with a log whose replies can't be written.
+- Play adds a line to the log for just those orders that change a layout or the current bay, as they were typed, except that a `next` that passes bays is written as `bay` and the number that it reached. Each is on the disk before its reply is printed. If it can't be written, or the log has been moved, removed, replaced or changed meanwhile, the run ends with status 1 and no reply, and leaves the file as it is. So does a run with a log whose replies can't be written, even the farewell, though a closed pipe ends it quietly with 141.
 - A log that has been moved, removed, replaced or changed during play isn't being kept, and nor is one that can no longer be read. `save` then works as if there were no log, and writes earlier sittings too. Until one succeeds, `quit` and the end of the input end the run with status 1 and no farewell. Orders that wouldn't be logged are answered as usual.
 - Only a log's bytes count as a change, so touching it, backing it up or changing its permissions doesn't stop play. One that has been put back just as it was is kept again, but a copy in its place is a replacement.
 - A log may hold an order that changes nothing, such as `clear` with no buoys out, but not one that the game would refuse, such as `undo` with no move to take back. Its lines may end in LF or CR LF.

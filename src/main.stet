@@ -32,13 +32,17 @@ fn play(take session: Session, take log: ShipsLog?) -> u8 {
   var input = io.stdin()
   Console.print("{session.welcome(log?.dropped_line)}\n")
   while not session.is_over {
+    invariant log is not none or ShipsLog.keep_up never called
+
     line = input.read_line() catch e { return io.report(1, "rowboat: {e}") }
 
     // This decoding lets `save` name a file whose name isn't UTF-8, as --log can.
     order = if line is some(bytes) { system.decode_file_name(bytes) } else { "quit" }
-    answer(order, edit session, edit log) catch e {
-      return complain("The log can't be kept up: {e.unquoted()}")
-    }
+    answer(order, edit session, edit log) catch e { return give_up(e) }
+  }
+
+  if log is not none {
+    flush_replies() catch e { return give_up(e) }
   }
 
   0
@@ -50,6 +54,7 @@ fn answer(order: Str, edit session: Session, edit log: ShipsLog?) {
   claim before Console.print(_) { (old log) is none or ShipsLog.keep_up returned _ }
   claim before Session.respond(_, _) { ShipsLog.keep_up never called }
   claim before ShipsLog.keep_up(_, _) { Stdout.flush returned :done }
+  claim log is not none or ShipsLog.keep_up never called
 
   reply = if command.file_to_save(order) is some(name) {
     save(name, session, edit log)
@@ -82,5 +87,7 @@ fn save(name: Str, session: Session, edit log: ShipsLog?) -> Text {
 fn flush_replies() {
   if Stdout.flush() is :failed(reason) { fail io.error("standard output", reason) }
 }
+
+fn give_up(cause: io.Error) -> u8 { complain("The log can't be kept up: {cause.unquoted()}") }
 
 fn complain(message: Str) -> u8 { io.report(1, "rowboat: {system.unquoted_line(message)}") }
