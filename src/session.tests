@@ -254,6 +254,27 @@ test "next can reach the last bay, and changes nothing when every bay ahead is w
   expect session.play("next") == "This is the edge of the world." and session == before
 }
 
+const sail_on_advice = "***\nType next to sail on."
+const no_bay_advice = "***\nNo unwon bay lies ahead. Type bays for the list."
+
+test "a win with no unwon bay ahead doesn't say to type next" {
+  last = Int.max_value()
+  var session = Session()
+  expect session.play("bay {last - 1}; l7 g6 e5 i6").ends_with(sail_on_advice)
+  for orders in [
+    "bay {last}; k5 e2 e5",
+    "look",
+    "bay {last - 1}",
+    "bay {last - 2}; i6 e5 k7",
+    "clear; undo",
+  ] {
+    expect session.play(orders).ends_with(no_bay_advice)
+  }
+
+  expect replayed(session.orders).welcome().contains("{no_bay_advice}\n\nWelcome back.")
+  expect session.play("bay 1; h3").ends_with(sail_on_advice)
+}
+
 test "help says what next does" {
   var session = Session()
   expect unwrapped(session.play("help"))
