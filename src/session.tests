@@ -275,6 +275,31 @@ test "a win with no unwon bay ahead doesn't say to type next" {
   expect session.play("bay 1; h3").ends_with(sail_on_advice)
 }
 
+test "whatever is printed says to type next just when the bay is won and next would sail" {
+  set_time_limit(120s)
+  var rng = random.new(each(0..6)), session = Session(), dead_ends = 0
+  for _ in 0..120 {
+    solution = named(session.here.puzzle.solution.map(to_place))
+    order = match rng.below(8) {
+      0..=1 => "bay {Int.max_value() - rng.below(4)}"
+      2..=3 => solution
+      else => rng.choice(["next", "undo", "clear", "look", "hint", "bays"]) else panic("has items")
+    }
+
+    reply = session.respond(order)
+    var trial = copy session
+    would_sail = trial.respond("next") != "This is the edge of the world."
+    for text in [reply, session.welcome()] {
+      is_recognized = text.contains("recognized")
+      expect text.lower_ascii().contains("type next") == (is_recognized and would_sail)
+      expect text.contains(no_bay_advice) == (is_recognized and not would_sail)
+      if is_recognized and not would_sail { dead_ends += 1 }
+    }
+  }
+
+  expect dead_ends > 0
+}
+
 test "help says what next does" {
   var session = Session()
   expect unwrapped(session.play("help"))
