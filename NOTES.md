@@ -20,6 +20,7 @@
 14. A bay that I pass keeps its buoys and its moves to undo.
 15. If I quit with a log and status 0, it holds my whole voyage, within README.md's limit on noticing edits.
 16. The welcome reports a dropped line just when there was one.
+17. I'm told to type `next` only when it would sail.
 
 ## Other rules
 - A nation's own flags don't tie. Only a tie between different nations leaves water to nobody.
@@ -39,6 +40,7 @@
 - Any bay can be visited at any time, and only a first visit starts with no buoys out. A number always gives the same bay.
 - Arriving prints the heading, the briefing and what `look` would, and the next hint counts as a first asking. Naming the bay that you're in does the same.
 - If `next` passes any bays, the arrival follows "You sail past 1 bay that you have won." (or "2 bays", and so on) and an empty line. With no unwon bay ahead, the reply is just "This is the edge of the world.", and nothing changes, not even the next hint.
+- A winning layout is followed by "Type next to sail on.", or if `next` would be refused, by "No unwon bay lies ahead. Type bays for the list."
 - A bay stays won for the rest of the voyage, even if its buoys are moved. Wins from a log count in `bays`, `next`, the finale and the farewell.
 - `bays` shows the unwon bays that have buoys out: a charted one as "2 buoys, 1 anchored", and the uncharted ones in rising order, after the uncharted wins.
 - No file is touched without `--log` or `save`.

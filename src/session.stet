@@ -249,7 +249,15 @@ fn Session.situation(self) -> Text {
     ""
   }
 
-  "{text}\n\n*** The Republic is recognized in {@here.puzzle.title}! ***\n{finale}Type next to sail on."
+  "{text}\n\n*** The Republic is recognized in {@here.puzzle.title}! ***\n{finale}{@way_on()}"
+}
+
+fn Session.way_on(self) -> Str {
+  if first_unwon_after(@number, @bays_won) is none {
+    "No unwon bay lies ahead. Type bays for the list."
+  } else {
+    "Type next to sail on."
+  }
 }
 
 // How many buoys are out in each bay that has any, and hasn't been won.
@@ -309,6 +317,14 @@ pub proof fn next_finds_the_first_unwon_bay(before: Session, line: Str) {
       identical(after, before)
         and every ahead in before.number + 1..=Int.max_value() { before.bays_won.has(ahead) }
     }
+  }
+}
+
+// The line that follows a win says to type `next` just when that would sail.
+pub proof fn next_is_advised_when_it_sails(before: Session, line: Str) {
+  require command.parse(line) == :next
+  claim if after_playing(before, line) returns after {
+    (before.way_on() == "Type next to sail on.") == (after.number != before.number)
   }
 }
 
