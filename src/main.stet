@@ -56,6 +56,9 @@ fn answer(order: Str, edit session: Session, edit log: ShipsLog?) {
   claim before ShipsLog.keep_up(_, _) { Stdout.flush returned :done }
   claim log is not none or ShipsLog.keep_up never called
 
+  // With a log, the run only comes to its end once the whole file has been checked.
+  claim if succeeds and session.is_over and log is not none { last ShipsLog.verify returned _ }
+
   reply = if command.file_to_save(order) is some(name) {
     save(name, session, edit log)
   } else {

@@ -66,6 +66,11 @@ fn open(name: Str, path: Path) -> (ShipsLog, Session) {
   claim before io.Appender.add(appender, data) { appender.size == 0 or data.is_empty() }
   claim before io.Appender.cut_to(_, _) { has_heading returned true and replay returned _ }
 
+  // The player is told of a dropped line just when the file has been cut.
+  claim if succeeds {
+    (result.0.dropped_line is not none) == io.Appender.cut_to called
+  }
+
   // A new log appears whole, since one with half a heading would be refused from then on.
   if not io.exists(path) {
     io.save_new(path, "{heading}\n", wait: 0s) catch io.Error { reason: :exists, .. } {}
@@ -134,6 +139,7 @@ pub fn create(name: Str, orders: [Text]) -> ShipsLog {
 pub fn ShipsLog.keep_up(edit self, orders: [Text]) {
   claim if succeeds and orders.size > old @order_count {
     @file.added == old @file.added + as_lines(orders[old @order_count..]).bytes
+      and @contents == old @contents + as_lines(orders[old @order_count..]).bytes
       and @file.synced_size == @file.size
   }
 
@@ -152,6 +158,11 @@ pub fn ShipsLog.keep_up(edit self, orders: [Text]) {
 // Fails with `changed` if the log has been moved, removed, replaced or changed. This reads all of
 // it.
 pub fn ShipsLog.verify(self) {
+  claim never uses files except [files.read]
+  claim every held: List<u8> {
+    if succeeds and io.holds(@file.file.name, held) { held == @contents }
+  }
+
   named = io.stat(@path) else fail io.error(@path, :changed)
   is_unchanged = named.is_same_file(@file.file.stat())
     and named.size == @contents.size
