@@ -1,7 +1,7 @@
 # Notes
 
 ## Open questions about the spec
-- Should a `next` in a log pass won bays too? The ticket only speaks of typing it. Logs that players already have use it for the very next number, and would come back with moves in the wrong bays, against rule 10. So in a log it still means that, even if it's added by hand.
+- Should a log that's moved away or edited, and then put back just as it was, count as kept again? It does, even if a `save` was refused in between, since it holds the whole voyage and can't be told from one that was only touched.
 
 ## Rules that must always hold
 1. A patch of water belongs to the nation with the nearest flag, by exact squared distance. If nations tie, it's nobody's.
@@ -50,7 +50,7 @@
 - `save` writes the whole voyage or no file. If the new file then can't be synced or locked, the reply is that it can't be written, and the file stays, though it isn't kept up.
 - Play adds a line to the log for just those orders that change a layout or the current bay, as they were typed, except that a `next` that passes bays is written as `bay` and the number that it reached. Each is on the disk before its reply is printed. If it can't be written, or the log has been moved, removed, replaced or changed meanwhile, the run ends with status 1 and no reply, and leaves the file as it is. So does a run with a log whose replies can't be written, even the farewell, though a closed pipe ends it quietly with 141.
 - A log that has been moved, removed, replaced or changed during play isn't being kept, and nor is one that can no longer be read. `save` then works as if there were no log, and writes earlier sittings too. Until one succeeds, `quit` and the end of the input end the run with status 1 and no farewell. Orders that wouldn't be logged are answered as usual.
-- Only a log's bytes count as a change, so touching it, backing it up or changing its permissions doesn't stop play. One that has been put back just as it was is kept again, but a copy in its place is a replacement.
-- A log may hold an order that changes nothing, such as `clear` with no buoys out, but not one that the game would refuse, such as `undo` with no move to take back. Its lines may end in LF or CR LF.
+- Only a log's bytes count as a change, so touching it, backing it up or changing its permissions doesn't stop play. But a copy in its place is a replacement.
+- A log may hold an order that changes nothing, such as `clear` with no buoys out, but not one that the game would refuse, such as `undo` with no move to take back. Its lines may end in LF or CR LF. A `next` there means the very next number, even if it's added by hand.
 - A last line with no ending is ignored, whatever it holds, and is dropped once the rest of the log has been accepted. Directly above the welcome's last line comes "Line 2 of the log had no line ending, so it was dropped.", where the heading is line 1.
 - A log of 100,000 orders in 100 bays opens within five seconds, and doesn't slow play.

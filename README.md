@@ -64,7 +64,11 @@ A log is plain text, which you can edit between sittings. After its heading, eac
 
 In a log, `next` always means the very next number, won or not, so older logs come back as you left them. When you type a `next` that passes bays, it's logged by where it took you, as in `bay 5`.
 
-Each order is on the disk before it's answered, and if it can't be written the game ends with status 1. A last line with no ending was cut short, and is dropped. `--log` refuses a file, with status 1 and the reason, if it lacks the heading, has any other kind of line or an order that the game would refuse, can't be read or written, or is being kept by another run. A refused file is left as it was.
+Each order is on the disk before it's answered, and if it can't be written the game ends with status 1. A last line with no ending can't be told from an order that was cut short, so it's dropped, and the welcome says so. `--log` refuses a file, with status 1 and the reason, if it lacks the heading, has any other kind of line or an order that the game would refuse, can't be read or written, or is being kept by another run. A refused file is left as it was.
+
+If the log is moved, removed, replaced or edited during play, it's no longer being kept. Type `save` and a name that's free, and the whole voyage is written there and kept up. Until then, an order that would be logged ends the game with status 1 and no reply, and so does quitting. Touching the log, backing it up or changing its permissions does no harm.
+
+**Some edits aren't noticed at once.** An order goes by the file's size and times, so it can miss an edit that keeps the size and comes in the same instant as an earlier order: within a tick of the disk's clock, which is a few milliseconds, or two seconds on FAT. It can also miss one that doesn't move the times, such as a write through a memory mapping. Orders are then still added to the edited log. `save` and quitting compare every byte, so they notice those edits too, and miss only a change that's made as they read the file, or later.
 
 ## How far it's checked
 
@@ -77,6 +81,7 @@ Each order is on the disk before it's answered, and if it can't be written the g
 - Undo brings back the layout from before the last move that changed it in this bay, on any visit. Unless it's refused, it always changes which squares hold your buoys. Moving a buoy to its own square keeps their order, and leaves nothing to undo.
 - When you come back to a bay, or sail to the one that you're in, your buoys, their order and your moves to undo are just as you left them, whatever you did elsewhere.
 - Typing `next` takes you to the lowest-numbered bay ahead that you haven't won, or changes nothing if there's none. Every bay keeps its win, its buoys and its moves to undo.
+- The line that's chosen to follow a win is "Type next to sail on." just when `next` would sail.
 - A square where a buoy would cause an incident is in no winning layout.
 - The search for a win comes to an end, and misses none. What it finds is legal, wins, keeps the buoys that it was given and adds as few as it can.
 - The bay that you're in can be won, and only with all of its buoys. That's because each bay is solved first: the story's when the program is built, and an invented one on your first visit, with unfit drafts thrown away.
@@ -85,8 +90,11 @@ Each order is on the disk before it's answered, and if it can't be written the g
 - An order is kept for the log exactly when it changes a layout or the current bay, and any other leaves every bay's buoys and moves to undo alone. Replaying that one line, from the same point in the voyage, has just the effect that the order had in play.
 - No line of a log, however edited, does anything to a layout or a win that typing it wouldn't. A log's `next` counts as typing `bay` and the following number.
 - With a log, a reply is printed only after the step that puts new orders on the disk has succeeded. That they're the right orders is only tested.
+- With a log, quitting only succeeds after the open file has been read back and found to match the run's own copy of it. That the copy is the whole voyage, and that the file still has the log's name, are only tested.
+- A run that has kept up a log only ends with status 0 if all that it printed has been written.
+- Resuming notes a dropped line just when it cuts the file. The line's number, and that the welcome reports it, are only tested.
 
-**The proofs don't cover** which move a line asks for, such as which buoys `clear` or a bare `E4` lifts, or the words and charts that are printed. They don't rule out a crash, or say how long anything takes. Nor do they say that a log's file is still there, and unchanged, while you play (see REVIEWS.md).
+**The proofs don't cover** which move a line asks for, such as which buoys `clear` or a bare `E4` lifts, or the words and charts that are printed. They don't rule out a crash, or say how long anything takes.
 
 **Only tested:**
 - The chart, the protests' wording, `survey` and `why`. These are compared with a plain model of the rules, on 200 layouts in the story's bays.
@@ -95,6 +103,8 @@ Each order is on the disk before it's answered, and if it can't be written the g
 - That a typed line is taken for the right move or sailing order, what an arrival or `bays` says, the count of bays that `next` says it passed, and how a refusal is worded. Long sittings are compared with a plain logbook.
 - That a whole log, written to a file and read back, brings back the voyage to the last answered order or the one under way. That's tried with simulated kills, power cuts, failing disks and racing runs, and with a real kill.
 - Which files `--log` and `save` refuse, and that those are left as they were.
-- That a log of 100,000 orders in 100 bays opens within five seconds.
+- That an order or a `save` notices a log that has been moved, removed, replaced or changed, and isn't stopped by a touch, a backup or new permissions.
+- That no other reply tells you to type `next`.
+- That a log of 100,000 orders in 100 bays opens within five seconds, and isn't read again for each order.
 - That a number gives the bay that it always has. Bays 1 to 109 and four far-off ones are pinned.
 - That inventing a bay comes to an end, and gives one with a sea gate, oyster beds and a ferry lane. Only the pinned bays check what's in it.

@@ -1,5 +1,7 @@
 # Reviews
 
+Bugs 1 to 3 below have since been fixed. The welcome now reports a dropped line, and the owner has settled that a `next` in a log means the very next number. The other points stand.
+
 ## 2027-01-08, at b07e12c
 
 Two bugs, both with a log that's disturbed during play. None was found in the puzzle, the hints or `next`.
