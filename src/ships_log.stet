@@ -38,16 +38,12 @@ fn Stamp.new(path: Path) -> Stamp {
   }
 }
 
-fn ShipsLog.new(
-  name: Str,
-  path: Path,
-  take file: io.Appender,
-  contents: [u8],
-  order_count: Size,
-) -> ShipsLog {
+fn open_file(path: Path) -> io.Appender {
+  var file = io.open_appender(path, wait: 0s)
+
   // Until its first write, an appender takes a mere touch for an edit. This counts as that write.
   file.add("")
-  ShipsLog { name, path, file, contents, order_count }
+  file
 }
 
 // Why a file can't be resumed, in a sentence that follows its name.
@@ -64,7 +60,9 @@ pub fn resume(name: Str, path: Path) -> (ShipsLog, Session) {
 fn open(name: Str, path: Path) -> (ShipsLog, Session) {
   // A file that has anything in it isn't changed until all of it has been accepted.
   claim before io.Appender.add(appender, data) { appender.size == 0 or data.is_empty() }
-  claim before io.Appender.cut_to(_, _) { has_heading returned true and replay returned _ }
+  claim before io.Appender.cut_to(_, _) {
+    has_heading returned true and replay returned _ and ShipsLog.verify returned _
+  }
 
   // The player is told of a dropped line just when the file has been cut.
   claim if succeeds {
@@ -76,7 +74,7 @@ fn open(name: Str, path: Path) -> (ShipsLog, Session) {
     io.save_new(path, "{heading}\n", wait: 0s) catch io.Error { reason: :exists, .. } {}
   }
 
-  var file = io.open_appender(path, wait: 0s)
+  var file = open_file(path)
   if file.size == 0 {
     file.add("{heading}\n")
     file.sync()
@@ -87,14 +85,16 @@ fn open(name: Str, path: Path) -> (ShipsLog, Session) {
   }
 
   contents = file.file.read_all()
-  whole_lines = contents[..(contents.find_last('\n') else 0) + 1]
-  session = replay(whole_lines.utf8_lossy())
-  var log = ShipsLog(name, path, file, whole_lines, session.orders.size)
+  whole_size = (contents.find_last('\n') else 0) + 1
+  session = replay(contents[..whole_size].utf8_lossy())
+  var log = ShipsLog { name, path, file, contents, order_count: session.orders.size }
 
   // An order that was cut short is dropped only now that the log can't be refused.
-  if whole_lines.size < contents.size {
-    log.file.cut_to(whole_lines.size)
-    log.dropped_line = whole_lines.count(byte => byte == '\n') + 1
+  if whole_size < log.contents.size {
+    log.verify()  // A replay can take seconds, and the line may have been mended meanwhile.
+    log.file.cut_to(whole_size)
+    log.contents.truncate(whole_size)
+    log.dropped_line = log.contents.count(byte => byte == '\n') + 1
   }
 
   (log, session)
@@ -130,9 +130,9 @@ pub fn create(name: Str, orders: [Text]) -> ShipsLog {
   // It appears whole, or a kill could leave a log of just the start of the voyage.
   contents = "{heading}\n{as_lines(orders)}"
   io.save_new(path, contents, wait: 0s)
-  file = io.open_appender(path, wait: 0s)
+  file = open_file(path)
   if file.size != contents.size { fail io.error(path, :changed) }  // Another run got in first.
-  ShipsLog(name, path, file, contents, orders.size)
+  ShipsLog { name, path, file, contents: contents.into_bytes(), order_count: orders.size }
 }
 
 // Adds those of the voyage's orders that it doesn't have yet, and waits until they're on the disk.
@@ -155,8 +155,7 @@ pub fn ShipsLog.keep_up(edit self, orders: [Text]) {
   @order_count = orders.size
 }
 
-// Fails with `changed` if the log has been moved, removed, replaced or changed. This reads all of
-// it.
+// Reads the whole log, and fails with `changed` if it's been moved, removed, replaced or edited.
 pub fn ShipsLog.verify(self) {
   claim never uses files except [files.read]
   claim every held: List<u8> {

@@ -19,6 +19,12 @@ printf 'undo\n' | timeout 5 "$PROGRAM" --log long.log > out
 grep -q 'Buoys: N3, G6, H2, K3 and B2' out
 test "$(wc -l < long.log)" = 100002
 
+# A touch while that log is being replayed doesn't get it refused, even with a line to drop.
+printf b2 >> long.log
+{ sleep 0.3; touch long.log; echo b2; } | "$PROGRAM" --log long.log > out
+grep -q '^Line 100003 of the log had no line ending' out
+test "$(wc -l < long.log)" = 100003
+
 # Waits until the file `out` has this many replies that show the buoys.
 await_replies() {
   for _ in $(seq 600); do
