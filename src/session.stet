@@ -35,6 +35,9 @@ fn Station.new(number: BayNumber) -> Station {
 // Why an order wasn't carried out, in a sentence for the player.
 pub data Objection { reason: Text }
 
+// Where an order came from, which decides what `next` means.
+type Source = player | log
+
 pub type Session {
   number: BayNumber = 1,
   here: Station,
@@ -111,13 +114,8 @@ pub fn Session.respond(edit self, line: Str) -> Text {
     command.parse(line) else return "The crew doesn't know that order. Type help for the list."
   buoys = @here.game.buoys
   match order {
-    :toggle(_) | :anchor(_) | :lift(_) | :move(_, _) | :clear | :undo | :sail_to(_) => {
-      number = @number
-      @carry_out(order) catch objection { return objection.reason }
-      if @number != number or @here.game.buoys != buoys { @orders.push(line) }
-      if order is :sail_to(_) { @arrival() } else { @situation() }
-    }
-    :next => @sail_on(line)
+    :toggle(_) | :anchor(_) | :lift(_) | :move(_, _) | :clear | :undo | :sail_to(_) | :next =>
+      @obey(order, line)
     :look => @situation()
     :survey(none) => survey.whole_bay(@here.game.bay, buoys)
     :survey(some(target)) => survey.approaches(@here.game.bay, buoys, target)
@@ -132,16 +130,37 @@ pub fn Session.respond(edit self, line: Str) -> Text {
   }
 }
 
-// Carries out a line of a log, with no reply. Apart from `next`, it means what it does in play.
+// Answers an order that moves buoys or sails.
+fn Session.obey(edit self, order: Command, line: Str) -> Text {
+  start = @number
+  @take_order(order, line) catch objection { return objection.reason }
+  if order is not :sail_to(_) | :next { return @situation() }
+  passed = if order == :next { @number - start - 1 } else { 0 }
+  if passed == 0 { return @arrival() }
+  "You sail past {passed.with_noun("bay", "bays")} that you have won.\n\n{@arrival()}"
+}
+
+// Carries out an order that the player typed as `line`, and decides what that adds to the log.
+fn Session.take_order(edit self, order: Command, line: Str) {
+  (start, buoys) = (@number, @here.game.buoys)
+  @carry_out(order, :player)
+  if order == :next and @number - start > 1 {
+    @orders.push(order_to_sail(@number))  // It passed bays, which a log's `next` wouldn't.
+  } else if @number != start or @here.game.buoys != buoys {
+    @orders.push(line)
+  }
+}
+
+// Carries out a line of a log.
 pub fn Session.replay(edit self, line: Str) {
   claim if succeeds { @orders == old @orders + [line] } else { identical(self, old self) }
 
   order = command.parse(line) else fail Objection { reason: not_for_the_log }
-  @carry_out(order)
+  @carry_out(order, :log)
   @orders.push(line)
 }
 
-fn Session.carry_out(edit self, order: Command) {
+fn Session.carry_out(edit self, order: Command, source: Source) {
   buoys = @here.game.buoys
   match order {
     :toggle(squares) => @move(
@@ -154,9 +173,7 @@ fn Session.carry_out(edit self, order: Command) {
     :clear => @move(buoys, [])
     :undo => if not @here.game.undo() { fail Objection { reason: "There's no move to take back." } }
     :sail_to(number) => @sail_to(number)
-    // Only a log's `next` gets here. It passes no bays, since players' logs from before `sail_on`
-    // use it to reach ones that they had won.
-    :next => @sail_to(@number.checked_add(1) else fail Objection { reason: edge_of_the_world })
+    :next => @sail_to(@next_bay(source) else fail Objection { reason: edge_of_the_world })
     :look | :survey(_) | :why(_) | :hint | :bays | :help | :quit => fail Objection {
       reason: not_for_the_log,
     }
@@ -201,26 +218,13 @@ fn Session.sail_to(edit self, number: BayNumber) {
   @last_hinted_layout = none
 }
 
-// Answers a `next` that the player typed.
-fn Session.sail_on(edit self, line: Str) -> Text {
-  claim if @number == old @number {
-    identical(self, old self)
-  } else if @number > old @number + 1 {
-    @orders == old @orders + [order_to_sail(@number)]
-  } else {
-    @orders == old @orders + [line]
+// Where `next` leads. A typed one passes the bays that are won. In a log it's always the very next
+// number, since players have logs that use it to reach a bay that they had won.
+fn Session.next_bay(self, source: Source) -> BayNumber? {
+  match source {
+    :player => first_unwon_after(@number, @bays_won)
+    :log => @number.checked_add(1)
   }
-
-  destination = first_unwon_after(@number, @bays_won) else return edge_of_the_world
-  passed = destination - @number - 1
-  @sail_to(destination)
-  if passed == 0 {
-    @orders.push(line)
-    return @arrival()
-  }
-
-  @orders.push(order_to_sail(destination))  // In a log, `next` would stop short.
-  "You sail past {passed.with_noun("bay", "bays")} that you have won.\n\n{@arrival()}"
 }
 
 fn first_unwon_after(start: BayNumber, won: Set<Int>) -> BayNumber? {
@@ -253,7 +257,7 @@ fn Session.situation(self) -> Text {
 }
 
 fn Session.way_on(self) -> Str {
-  if first_unwon_after(@number, @bays_won) is none {
+  if @next_bay(:player) is none {
     "No unwon bay lies ahead. Type bays for the list."
   } else {
     "Type next to sail on."
