@@ -3,7 +3,7 @@ import cli
 import io
 import system
 import ./command
-import ./session { Session }
+import ./session { Session, welcome }
 import ./ships_log { ShipsLog }
 
 // A territory puzzle. Type one order on each line, or help to list them.
@@ -16,11 +16,11 @@ Options is cli.Cli { log as "--log FILE" }
 fn main() -> u8 {
   options = cli.read<Options>("rowboat") catch e { return cli.report(e) }
   file = options.log else return play(Session(), none)
-  (log, session) = ships_log.resume(file.text(), file.path()) catch e {
+  (log, voyage) = ships_log.resume(file.text(), file.path()) catch e {
     return complain("{file.text()}: {e.reason}")
   }
 
-  play(session, log)
+  play(Session(voyage), log)
 }
 
 fn play(take session: Session, take log: ShipsLog?) -> u8 {
@@ -30,7 +30,7 @@ fn play(take session: Session, take log: ShipsLog?) -> u8 {
     or after Console.print(_) returned _ { Stdout.flush returned :done }
 
   var input = io.stdin()
-  Console.print("{session.welcome(log?.dropped_line)}\n")
+  Console.print("{welcome(session.voyage, log?.dropped_line)}\n")
   while not session.is_over {
     invariant log is not none or ShipsLog.keep_up never called
 
@@ -67,7 +67,7 @@ fn answer(order: Str, edit session: Session, edit log: ShipsLog?) {
 
   if edit log is some(kept) {
     flush_replies()
-    kept.keep_up(session.orders)
+    kept.keep_up(session.voyage.orders)
     if session.is_over { kept.verify() }
   }
 
@@ -78,7 +78,7 @@ fn save(name: Str, session: Session, edit log: ShipsLog?) -> Text {
   if log is some(kept) and kept.is_intact() { return "The log is already kept in {kept.name}." }
   if name.is_empty() { return "Name a file, as in save voyage.log." }
   flush_replies()
-  log = ships_log.create(name, session.orders) catch e {
+  log = ships_log.create(name, session.voyage.orders) catch e {
     if e.reason == :exists { return "There's already a file named {name}." }
     return "The log can't be written to {name}."
   }

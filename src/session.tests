@@ -1,6 +1,8 @@
 import random
 import ./helpers { named, squares, to_place, unwrapped }
 import ./model { Model, Place }
+import ./uncharted
+import ./voyage { Objection, is_same_but_for_orders, replayed }
 
 // Returns the reply to the last of the orders, which have semicolons between them.
 fn Session.play(edit self, orders: Str) -> Text {
@@ -23,11 +25,11 @@ fn Session.gists(edit self, orders: Str) -> List<Text> {
 test "a bare square anchors or lifts, and two of them can move a buoy" {
   var session = Session()
   _ = session.play("e4; e4 f4")
-  expect session.here.game.buoys == squares("F4")
+  expect session.voyage.here.game.buoys == squares("F4")
   _ = session.play("f4")
-  expect session.here.game.buoys == []
+  expect session.voyage.here.game.buoys == []
   _ = session.play("anchor e4; move e4 d4; clear; undo")
-  expect session.here.game.buoys == squares("D4")
+  expect session.voyage.here.game.buoys == squares("D4")
 }
 
 test "a list of squares can have an and in it, as a hint's does" {
@@ -99,7 +101,7 @@ test "questions are answered for the buoys that are out" {
   expect session.play("e3; why f3").starts_with("F3 belongs to the Republic of Rowboat.")
   expect session.play("survey i4").ends_with("would claim I4.")
   expect session.play("survey").contains("(*)")
-  expect session.here.game.buoys == squares("E3")
+  expect session.voyage.here.game.buoys == squares("E3")
 }
 
 test "a hint is vague until it's asked for again" {
@@ -114,7 +116,7 @@ test "typing lift and a hint's list lifts exactly the buoys that it names" {
   set_time_limit(120s)
   var session = Session(), rng = random.new(each(0..6))
   _ = session.play("bay {each(1..=10)}")
-  bay = session.here.game.bay
+  bay = session.voyage.here.game.bay
   layout = rng.sample(Model.of(bay).open_water(), bay.buoy_supply)
   _ = session.play(layout.map(place => named([place])).join(" "))
 
@@ -124,10 +126,10 @@ test "typing lift and a hint's list lifts exactly the buoys that it names" {
     (_, some(rest)) = advice.cut_text("Lift ") else return
     list = rest.cut('.').0.trim_suffix(", and you can still win")
     lifted = squares(list.replace(",", "").replace(" and ", " "))
-    out = session.here.game.buoys
+    out = session.voyage.here.game.buoys
     _ = session.play("lift {list}")
-    expect session.here.game.buoys == out.filter(buoy => not lifted.has(buoy))
-    expect session.here.game.buoys.size == out.size - lifted.size
+    expect session.voyage.here.game.buoys == out.filter(buoy => not lifted.has(buoy))
+    expect session.voyage.here.game.buoys.size == out.size - lifted.size
   }
 }
 
@@ -136,7 +138,7 @@ test "a number leads to its own bay, with nothing left over from the last one" {
   var session = Session()
   _ = session.play(each("e4; bay {number}", "e4; bay {number - 1}; next"))
   expected = if number <= 8 { story[number - 1] } else { uncharted.discover(number) }
-  expect session.here.game.bay == expected.bay and session.here.game.buoys == []
+  expect session.voyage.here.game.bay == expected.bay and session.voyage.here.game.buoys == []
   expect session.play("undo") == "There's no move to take back."
 }
 
@@ -201,7 +203,8 @@ test "the edge of the world leaves the last bay as it was" {
 fn Session.expect_next(edit self, number: Int, preface: Str = "") {
   var by_number = copy self
   expect @play("NEXT") == preface + by_number.play("bay {number}")
-  expect self == Session { ..by_number, orders: @orders }
+  expect self == Session { ..by_number, voyage: @voyage }
+  expect is_same_but_for_orders(@voyage, by_number.voyage)
 }
 
 const past_one = "You sail past 1 bay that you have won.\n\n"
@@ -271,7 +274,7 @@ test "a win with no unwon bay ahead doesn't say to type next" {
     expect session.play(orders).ends_with(no_bay_advice)
   }
 
-  expect replayed(session.orders).welcome().contains("{no_bay_advice}\n\nWelcome back.")
+  expect welcome(replayed(session.voyage.orders)).contains("{no_bay_advice}\n\nWelcome back.")
   expect session.play("bay 1; h3").ends_with(sail_on_advice)
 }
 
@@ -279,7 +282,7 @@ test "whatever is printed says to type next just when the bay is won and next wo
   set_time_limit(120s)
   var rng = random.new(each(0..6)), session = Session(), dead_ends = 0
   for _ in 0..120 {
-    solution = named(session.here.puzzle.solution.map(to_place))
+    solution = named(session.voyage.here.puzzle.solution.map(to_place))
     order = match rng.below(8) {
       0..=1 => "bay {Int.max_value() - rng.below(4)}"
       2..=3 => solution
@@ -289,7 +292,7 @@ test "whatever is printed says to type next just when the bay is won and next wo
     reply = session.respond(order)
     var trial = copy session
     would_sail = trial.respond("next") != "This is the edge of the world."
-    for text in [reply, session.welcome()] {
+    for text in [reply, welcome(session.voyage)] {
       is_recognized = text.contains("recognized")
       expect text.lower_ascii().contains("type next") == (is_recognized and would_sail)
       expect text.contains(no_bay_advice) == (is_recognized and not would_sail)
@@ -362,51 +365,13 @@ test "a long list of bays with buoys out is wrapped" {
   var session = Session()
   for number in reverse 1001..=1010 {
     _ = session.play("bay {number}")
-    _ = session.play("{session.here.puzzle.solution[0]}")
+    _ = session.play("{session.voyage.here.puzzle.solution[0]}")
   }
 
   expect session.play("bays").lines()[9..11] == [
     "You have buoys out in bays 1001, 1002, 1003, 1004, 1005, 1006, 1007, 1008,",
     "1009 and 1010.",
   ]
-}
-
-fn replayed(orders: [Text]) -> Session {
-  var session = Session()
-  for order in orders { session.replay(order) }
-  session
-}
-
-test "just the orders that change a layout or the current bay are kept for the log" {
-  var session = Session()
-  _ = session.play("undo;clear;bay 1;a1;E4;move e4 e4;;hint;why f3;oops;next;bay 2;bay 1;undo;q")
-  expect session.orders == ["E4", "next", "bay 1", "undo"]
-}
-
-test "an order that changes nothing can be replayed, and is welcomed back" {
-  session = replayed([each("clear", "bay 1")])
-  expect session.welcome()
-    .ends_with("Welcome back. The log shows 0 bays won. Type bays for the list.")
-}
-
-test "a next can be replayed when every bay ahead is won" {
-  last = Int.max_value()
-  session = replayed(["bay {last}", "k5 e2 e5", "bay {last - 1}", "next"])
-  expect session.number == last and session.bays_won.has(last)
-}
-
-test "a line that neither moves buoys nor sails can't be replayed" {
-  line = each("", ",", "look", "survey", "why f3", "hint", "bays", "help", "quit", "save a", "won")
-  expect replayed([line]) fails Objection {
-    reason: "A log holds only orders that move buoys or sail.",
-  }
-}
-
-test "an order that play would refuse can't be replayed, for the same reason" {
-  order = each("undo", "a1", "lift e4", "e4 e4", "next")
-  var session = replayed(["bay {Int.max_value()}"])
-  reply = session.respond(order)
-  expect session.replay(order) fails Objection(objection) and objection.reason == reply
 }
 
 test "any line gets a reply that fits the terminal" (lines: List<Text>) {
@@ -429,7 +394,7 @@ test "any run of real orders gets replies that fit the terminal" (
     square = Square { column, row }
     operands = match verb {
       :anchor | :lift | :why | :survey => "{square}"
-      :move => "{session.here.game.buoys.first() else square} {square}"
+      :move => "{session.voyage.here.game.buoys.first() else square} {square}"
       else => ""
     }
 
@@ -545,6 +510,6 @@ test "a long sitting goes as its logbook says" {
     }
   }
 
-  expect session.orders == changes and replayed(changes) == session
+  expect session.voyage.orders == changes and Session(replayed(changes)) == session
   expect not log.won.is_empty() and session.respond("quit").contains("with {log.won.size} bay")
 }

@@ -2,7 +2,7 @@
 import file_details
 import io
 import system
-import ./session { Session }
+import ./voyage { Voyage }
 
 const heading = "Ship's log of the Republic of Rowboat"
 
@@ -50,14 +50,14 @@ fn open_file(path: Path) -> io.Appender {
 pub data Unusable { reason: Text }
 
 // Opens a log, or starts one if the file is missing or empty.
-pub fn resume(name: Str, path: Path) -> (ShipsLog, Session) {
+pub fn resume(name: Str, path: Path) -> (ShipsLog, Voyage) {
   (open(name, path)) catch io.Error(error) {
     if error.reason == :busy { fail Unusable { reason: "Another run is keeping this log." } }
     fail Unusable { reason: "It can't be read or written: {error.reason}." }
   }
 }
 
-fn open(name: Str, path: Path) -> (ShipsLog, Session) {
+fn open(name: Str, path: Path) -> (ShipsLog, Voyage) {
   // A file that has anything in it isn't changed until all of it has been accepted.
   claim before io.Appender.add(appender, data) { appender.size == 0 or data.is_empty() }
   claim before io.Appender.cut_to(_, _) {
@@ -86,8 +86,8 @@ fn open(name: Str, path: Path) -> (ShipsLog, Session) {
 
   contents = file.file.read_all()
   whole_size = (contents.find_last('\n') else 0) + 1
-  session = replay(contents[..whole_size].utf8_lossy())
-  var log = ShipsLog { name, path, file, contents, order_count: session.orders.size }
+  voyage = replay(contents[..whole_size].utf8_lossy())
+  var log = ShipsLog { name, path, file, contents, order_count: voyage.orders.size }
 
   // An order that was cut short is dropped only now that the log can't be refused.
   if whole_size < log.contents.size {
@@ -97,7 +97,7 @@ fn open(name: Str, path: Path) -> (ShipsLog, Session) {
     log.dropped_line = log.contents.count(byte => byte == '\n') + 1
   }
 
-  (log, session)
+  (log, voyage)
 }
 
 // This reads no further than it has to, since some other kind of file could be of any size.
@@ -110,16 +110,16 @@ fn has_heading(file: io.File) -> Bool {
 }
 
 // Carries out each line after the heading, from a fresh start.
-fn replay(text: Str) -> Session {
-  var session = Session()
+fn replay(text: Str) -> Voyage {
+  var voyage = Voyage()
   for index, line in text.lines() {
     if index == 0 { continue }
-    session.replay(line) catch objection {
+    voyage.replay(line) catch objection {
       fail Unusable { reason: "It goes wrong at line {index + 1}. {objection.reason}" }
     }
   }
 
-  session
+  voyage
 }
 
 // Writes the voyage so far to a new log. Fails with `exists` if the name is taken.

@@ -5,12 +5,15 @@ part of session
 pub proof fn next_finds_the_first_unwon_bay(before: Session, line: Str) {
   require command.parse(line) == :next
   claim if after_playing(before, line) returns after {
-    if after.number > before.number {
-      not after.bays_won.has(after.number)
-        and every passed in before.number + 1..after.number { before.bays_won.has(passed) }
+    if after.voyage.number > before.voyage.number {
+      not after.voyage.bays_won.has(after.voyage.number)
+        and every passed in before.voyage.number + 1..after.voyage.number {
+          before.voyage.bays_won.has(passed)
+        }
     } else {
-      identical(after, before)
-        and every ahead in before.number + 1..=Int.max_value() { before.bays_won.has(ahead) }
+      identical(after, before) and every ahead in before.voyage.number + 1..=Int.max_value() {
+        before.voyage.bays_won.has(ahead)
+      }
     }
   }
 }
@@ -19,7 +22,8 @@ pub proof fn next_finds_the_first_unwon_bay(before: Session, line: Str) {
 pub proof fn next_is_advised_when_it_sails(before: Session, line: Str) {
   require command.parse(line) == :next
   claim if after_playing(before, line) returns after {
-    (before.way_on() == "Type next to sail on.") == (after.number != before.number)
+    (way_on(before.voyage) == "Type next to sail on.")
+      == (after.voyage.number != before.voyage.number)
   }
 }
 
@@ -27,15 +31,18 @@ pub proof fn next_is_advised_when_it_sails(before: Session, line: Str) {
 pub proof fn next_changes_no_bay(before: Session, line: Str) {
   require command.parse(line) == :next
   claim if after_playing(before, line) returns after {
-    after.bays_won == before.bays_won and every number: Int { is_kept(number, before, after) }
+    after.voyage.bays_won == before.voyage.bays_won
+      and every number: Int { is_kept(number, before.voyage, after.voyage) }
   }
 }
 
 // The line that play has logged can be replayed, and has just the effect that the order had.
 pub proof fn replay_matches_play(before: Session, line: Str) {
   claim if after_playing(before, line) returns played {
-    if played.orders.get(before.orders.size) is some(logged) {
-      if after_replaying(before, logged) returns replayed { identical(replayed, played) }
+    if played.voyage.orders.get(before.voyage.orders.size) is some(logged) {
+      if after_replaying(before.voyage, logged) returns replayed {
+        identical(replayed, played.voyage)
+      }
     }
   }
 }
@@ -43,11 +50,9 @@ pub proof fn replay_matches_play(before: Session, line: Str) {
 // No line of a log does anything to the bays that typing it wouldn't, or for `next`, that typing
 // the following bay's number wouldn't.
 pub proof fn replay_does_nothing_more(before: Session, line: Str) {
-  claim if after_playing(before, as_typed(line, before.number)) returns played {
-    if after_replaying(before, line) returns outcome {
-      if outcome is some(replayed) {
-        identical(replayed, Session { ..played, orders: replayed.orders })
-      }
+  claim if after_playing(before, as_typed(line, before.voyage.number)) returns played {
+    if after_replaying(before.voyage, line) returns outcome {
+      if outcome is some(replayed) { differs_only_in_orders(replayed, played.voyage) }
     }
   }
 }
@@ -58,9 +63,9 @@ fn after_playing(take session: Session, line: Str) -> Session {
   session
 }
 
-fn after_replaying(take session: Session, line: Str) -> Session? {
-  session.replay(line) catch _ { return none }
-  session
+fn after_replaying(take voyage: Voyage, line: Str) -> Voyage? {
+  voyage.replay(line) catch _ { return none }
+  voyage
 }
 
 // What a player would type to get the effect that a log's line has.
