@@ -128,3 +128,8 @@ pub const story: List<Puzzle> = [
       """,
   ),
 ]
+
+// Bays are numbered from 1, and those after the story's are invented.
+pub const first_uncharted = story.size + 1
+
+pub fn is_charted(number: Int) -> Bool { number < first_uncharted }

@@ -3,7 +3,8 @@ import cli
 import io
 import system
 import ./command
-import ./session { Session, welcome }
+import ./narration { welcome }
+import ./session { Session }
 import ./ships_log { ShipsLog }
 
 // A territory puzzle. Type one order on each line, or help to list them.

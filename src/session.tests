@@ -1,6 +1,9 @@
 import random
+import ./atlas { story }
 import ./helpers { named, squares, to_place, unwrapped }
 import ./model { Model, Place }
+import ./narration { welcome }
+import ./prose { paragraph }
 import ./uncharted
 import ./voyage { Objection, is_same_but_for_orders, replayed }
 

@@ -1,4 +1,5 @@
-import ./session { Session, welcome }
+import ./narration { welcome }
+import ./session { Session }
 
 pub fn replayed(orders: [Text]) -> Voyage {
   var voyage = Voyage()

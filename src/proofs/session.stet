@@ -22,7 +22,7 @@ pub proof fn next_finds_the_first_unwon_bay(before: Session, line: Str) {
 pub proof fn next_is_advised_when_it_sails(before: Session, line: Str) {
   require command.parse(line) == :next
   claim if after_playing(before, line) returns after {
-    (way_on(before.voyage) == "Type next to sail on.")
+    (narration.way_on(before.voyage) == "Type next to sail on.")
       == (after.voyage.number != before.voyage.number)
   }
 }
