@@ -16,22 +16,22 @@ Options is cli.Cli { log as "--log FILE" }
 
 fn main() -> u8 {
   options = cli.read<Options>("rowboat") catch e { return cli.report(e) }
-  file = options.log else return play(Session(), none)
-  (log, voyage) = ships_log.resume(file.text(), file.path()) catch e {
+  file = options.log else return play(Session(), log: none, dropped_line: none)
+  resumed = ships_log.resume(file.text(), file.path()) catch e {
     return complain("{file.text()}: {e.reason}")
   }
 
-  play(Session(voyage), log)
+  play(Session(resumed.voyage), resumed.log, resumed.dropped_line)
 }
 
-fn play(take session: Session, take log: ShipsLog?) -> u8 {
+fn play(take session: Session, take log: ShipsLog?, dropped_line: Int?) -> u8 {
   // With a log, a run only ends well if all that it printed has been written.
   claim result != 0
     or ShipsLog.keep_up never called
     or after Console.print(_) returned _ { Stdout.flush returned :done }
 
   var input = io.stdin()
-  Console.print("{welcome(session.voyage, log?.dropped_line)}\n")
+  Console.print("{welcome(session.voyage, dropped_line)}\n")
   while not session.is_over {
     invariant log is not none or ShipsLog.keep_up never called
 

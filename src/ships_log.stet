@@ -8,8 +8,7 @@ const heading = "Ship's log of the Republic of Rowboat"
 
 // A log that this run is keeping. No other run can keep it until this is dropped.
 pub type ShipsLog {
-  pub readonly name: Text,                 // as the player gave it
-  pub readonly dropped_line: Int? = none,  // the number of a last line that had no ending
+  pub readonly name: Text,  // as the player gave it
   path: Path,
   file: io.Appender,
   contents: List<u8>,  // what the file holds, unless someone else has changed it
@@ -38,26 +37,18 @@ fn Stamp.new(path: Path) -> Stamp {
   }
 }
 
-fn open_file(path: Path) -> io.Appender {
-  var file = io.open_appender(path, wait: 0s)
-
-  // Until its first write, an appender takes a mere touch for an edit. This counts as that write.
-  file.add("")
-  file
-}
-
 // Why a file can't be resumed, in a sentence that follows its name.
 pub data Unusable { reason: Text }
 
-// Opens a log, or starts one if the file is missing or empty.
-pub fn resume(name: Str, path: Path) -> (ShipsLog, Voyage) {
-  (open(name, path)) catch io.Error(error) {
-    if error.reason == :busy { fail Unusable { reason: "Another run is keeping this log." } }
-    fail Unusable { reason: "It can't be read or written: {error.reason}." }
-  }
+pub data Resumed {
+  log: ShipsLog,
+  voyage: Voyage,
+  dropped_line: Int?,  // the number of a last line that had no ending
 }
 
-fn open(name: Str, path: Path) -> (ShipsLog, Voyage) {
+// Does what `--log` asks: brings back the voyage in a log, or starts a log if the file is missing
+// or empty.
+pub fn resume(name: Str, path: Path) -> Resumed {
   // A file that has anything in it isn't changed until all of it has been accepted.
   claim before io.Appender.add(appender, data) { appender.size == 0 or data.is_empty() }
   claim before io.Appender.cut_to(_, _) {
@@ -66,38 +57,54 @@ fn open(name: Str, path: Path) -> (ShipsLog, Voyage) {
 
   // The player is told of a dropped line just when the file has been cut.
   claim if succeeds {
-    (result.0.dropped_line is not none) == io.Appender.cut_to called
+    (result.dropped_line is not none) == io.Appender.cut_to called
   }
+
+  {
+    file = lock_or_start(path)
+    if not has_heading(file.file) {
+      fail Unusable { reason: "It doesn't begin with the line \"{heading}\"." }
+    }
+
+    contents = file.file.read_all()
+    voyage = replay(contents[..size_of_whole_lines(contents)].utf8_lossy())
+    var log = ShipsLog { name, path, file, contents, order_count: voyage.orders.size }
+    dropped_line = log.drop_unfinished_line()
+    Resumed { log, voyage, dropped_line }
+  } catch io.Error(error) {
+    if error.reason == :busy { fail Unusable { reason: "Another run is keeping this log." } }
+    fail Unusable { reason: "It can't be read or written: {error.reason}." }
+  }
+}
+
+// Locks the file, and makes it a log of no orders if it's missing or empty.
+fn lock_or_start(path: Path) -> io.Appender {
+  blank = log_text([])
 
   // A new log appears whole, since one with half a heading would be refused from then on.
   if not io.exists(path) {
-    io.save_new(path, "{heading}\n", wait: 0s) catch io.Error { reason: :exists, .. } {}
+    io.save_new(path, blank, wait: 0s) catch io.Error { reason: :exists, .. } {}
   }
 
-  var file = open_file(path)
+  var file = lock(path)
   if file.size == 0 {
-    file.add("{heading}\n")
+    file.add(blank)
     file.sync()
   }
 
-  if not has_heading(file.file) {
-    fail Unusable { reason: "It doesn't begin with the line \"{heading}\"." }
-  }
+  file
+}
 
-  contents = file.file.read_all()
-  whole_size = (contents.find_last('\n') else 0) + 1
-  voyage = replay(contents[..whole_size].utf8_lossy())
-  var log = ShipsLog { name, path, file, contents, order_count: voyage.orders.size }
+// Fails with `busy` if another run is keeping the file.
+fn lock(path: Path) -> io.Appender {
+  var file = io.open_appender(path, wait: 0s)
 
-  // An order that was cut short is dropped only now that the log can't be refused.
-  if whole_size < log.contents.size {
-    log.verify()  // A replay can take seconds, and the line may have been mended meanwhile.
-    log.file.cut_to(whole_size)
-    log.contents.truncate(whole_size)
-    log.dropped_line = log.contents.count(byte => byte == '\n') + 1
-  }
-
-  (log, voyage)
+  // Until its first write, an appender takes a mere touch for an edit. Adding nothing counts as
+  // that write, though std doesn't document it. If that changes, these fail:
+  // - "a log that's touched before the sitting's first order is still kept up", in main.tests
+  // - the check of a touch during a replay, in test/log.sh
+  file.add("")
+  file
 }
 
 // This reads no further than it has to, since some other kind of file could be of any size.
@@ -122,15 +129,28 @@ fn replay(text: Str) -> Voyage {
   voyage
 }
 
-// Writes the voyage so far to a new log. Fails with `exists` if the name is taken.
+fn size_of_whole_lines(contents: [u8]) -> Size { (contents.find_last('\n') else 0) + 1 }
+
+// Cuts off a last line that has no ending, and returns its number.
+fn ShipsLog.drop_unfinished_line(edit self) -> Int? {
+  whole_size = size_of_whole_lines(@contents)
+  if whole_size >= @contents.size { return none }
+  @verify()  // A replay can take seconds, and the line may have been mended meanwhile.
+  @file.cut_to(whole_size)
+  @contents.truncate(whole_size)
+  @contents.count(byte => byte == '\n') + 1
+}
+
+// Does what `save` asks: writes the voyage so far to a new log. Fails with `exists` if the name is
+// taken.
 pub fn create(name: Str, orders: [Text]) -> ShipsLog {
   path = system.any_path(name)  // The player typed it, and may keep a log anywhere.
   if io.exists(path) { fail io.error(path, :exists) }
 
   // It appears whole, or a kill could leave a log of just the start of the voyage.
-  contents = "{heading}\n{as_lines(orders)}"
+  contents = log_text(orders)
   io.save_new(path, contents, wait: 0s)
-  file = open_file(path)
+  file = lock(path)
   if file.size != contents.size { fail io.error(path, :changed) }  // Another run got in first.
   ShipsLog { name, path, file, contents: contents.into_bytes(), order_count: orders.size }
 }
@@ -174,5 +194,8 @@ pub fn ShipsLog.is_intact(self) -> Bool {
   @verify() catch _ { return false }
   true
 }
+
+// All that a new log of these orders holds.
+fn log_text(orders: [Text]) -> Text { "{heading}\n{as_lines(orders)}" }
 
 fn as_lines(orders: [Text]) -> Text { orders.map(order => "{order}\n").join("") }
