@@ -18,7 +18,7 @@ fn main() -> u8 {
   options = cli.read<Options>("rowboat") catch e { return cli.report(e) }
   file = options.log else return play(Session(), log: none, dropped_line: none)
   resumed = ships_log.resume(file.text(), file.path()) catch e {
-    return complain("{file.text()}: {e.reason}")
+    return report_failure("{file.text()}: {e.reason}")
   }
 
   play(Session(resumed.voyage), resumed.log, resumed.dropped_line)
@@ -39,11 +39,11 @@ fn play(take session: Session, take log: ShipsLog?, dropped_line: Int?) -> u8 {
 
     // This decoding lets `save` name a file whose name isn't UTF-8, as --log can.
     order = if line is some(bytes) { system.decode_file_name(bytes) } else { "quit" }
-    answer(order, edit session, edit log) catch e { return give_up(e) }
+    answer(order, edit session, edit log) catch e { return report_unkept_log(e) }
   }
 
   if log is not none {
-    flush_replies() catch e { return give_up(e) }
+    flush_replies() catch e { return report_unkept_log(e) }
   }
 
   0
@@ -58,7 +58,9 @@ fn answer(order: Str, edit session: Session, edit log: ShipsLog?) {
   claim log is not none or ShipsLog.keep_up never called
 
   // With a log, the run only comes to its end once the whole file has been checked.
-  claim if succeeds and session.is_over and log is not none { last ShipsLog.verify returned _ }
+  claim if succeeds and session.is_over and log is not none {
+    last ShipsLog.verify_every_byte returned _
+  }
 
   reply = if command.file_to_save(order) is some(name) {
     save(name, session, edit log)
@@ -69,7 +71,7 @@ fn answer(order: Str, edit session: Session, edit log: ShipsLog?) {
   if edit log is some(kept) {
     flush_replies()
     kept.keep_up(session.voyage.orders)
-    if session.is_over { kept.verify() }
+    if session.is_over { kept.verify_every_byte() }
   }
 
   Console.print("\n{reply}\n")
@@ -92,6 +94,10 @@ fn flush_replies() {
   if Stdout.flush() is :failed(reason) { fail io.error("standard output", reason) }
 }
 
-fn give_up(cause: io.Error) -> u8 { complain("The log can't be kept up: {cause.unquoted()}") }
+// For a log that fails during play, as opposed to one that's refused at the start.
+fn report_unkept_log(cause: io.Error) -> u8 {
+  report_failure("The log can't be kept up: {cause.unquoted()}")
+}
 
-fn complain(message: Str) -> u8 { io.report(1, "rowboat: {system.unquoted_line(message)}") }
+// Prints the message on standard error, and returns the status to exit with.
+fn report_failure(message: Str) -> u8 { io.report(1, "rowboat: {system.unquoted_line(message)}") }

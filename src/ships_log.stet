@@ -1,4 +1,6 @@
 // The file that keeps a voyage between sittings: a heading, and then one order on each line.
+part log_checks
+
 import file_details
 import io
 import system
@@ -16,27 +18,6 @@ pub type ShipsLog {
   stamp: Stamp? = none,  // just after this run's latest order was added
 }
 
-// What the disk says of the file that has a log's name. An edit changes it, even one that puts
-// `modified` back, unless it comes within a tick of the disk's clock. But so does a mere touch.
-data Stamp {
-  device: Int,
-  inode: Int,
-  size: Int,
-  modified: system.FileTime,
-  changed: system.FileTime,
-}
-
-fn Stamp.new(path: Path) -> Stamp {
-  found = file_details.metadata(path, follow: true) else fail io.error(path, :changed)
-  Stamp {
-    device: found.device,
-    inode: found.inode,
-    size: found.size,
-    modified: found.modified,
-    changed: found.changed,
-  }
-}
-
 // Why a file can't be resumed, in a sentence that follows its name.
 pub data Unusable { reason: Text }
 
@@ -52,7 +33,7 @@ pub fn resume(name: Str, path: Path) -> Resumed {
   // A file that has anything in it isn't changed until all of it has been accepted.
   claim before io.Appender.add(appender, data) { appender.size == 0 or data.is_empty() }
   claim before io.Appender.cut_to(_, _) {
-    has_heading returned true and replay returned _ and ShipsLog.verify returned _
+    has_heading returned true and replay returned _ and ShipsLog.verify_every_byte returned _
   }
 
   // The player is told of a dropped line just when the file has been cut.
@@ -135,7 +116,7 @@ fn size_of_whole_lines(contents: [u8]) -> Size { (contents.find_last('\n') else 
 fn ShipsLog.drop_unfinished_line(edit self) -> Int? {
   whole_size = size_of_whole_lines(@contents)
   if whole_size >= @contents.size { return none }
-  @verify()  // A replay can take seconds, and the line may have been mended meanwhile.
+  @verify_every_byte()  // A replay can take seconds, and the line may have been mended meanwhile.
   @file.cut_to(whole_size)
   @contents.truncate(whole_size)
   @contents.count(byte => byte == '\n') + 1
@@ -151,8 +132,9 @@ pub fn create(name: Str, orders: [Text]) -> ShipsLog {
   contents = log_text(orders)
   io.save_new(path, contents, wait: 0s)
   file = lock(path)
-  if file.size != contents.size { fail io.error(path, :changed) }  // Another run got in first.
-  ShipsLog { name, path, file, contents: contents.into_bytes(), order_count: orders.size }
+  log = ShipsLog { name, path, file, contents: contents.into_bytes(), order_count: orders.size }
+  log.verify_size()
+  log
 }
 
 // Adds those of the voyage's orders that it doesn't have yet, and waits until they're on the disk.
@@ -166,33 +148,13 @@ pub fn ShipsLog.keep_up(edit self, orders: [Text]) {
   claim if succeeds { @order_count == orders.size }
 
   if orders.size == @order_count { return }
-  if Stamp(@path) != @stamp { @verify() }  // Reading a long log at every order would slow play.
+  @verify_if_stamp_moved()
   lines = as_lines(orders[@order_count..])
   @file.add(lines)
   @contents.extend(lines)
   @stamp = Stamp(@path)  // This can't wait for the sync, or an edit meanwhile would pass for ours.
   @file.sync()
   @order_count = orders.size
-}
-
-// Reads the whole log, and fails with `changed` if it's been moved, removed, replaced or edited.
-pub fn ShipsLog.verify(self) {
-  claim never uses files except [files.read]
-  claim every held: List<u8> {
-    if succeeds and io.holds(@file.file.name, held) { held == @contents }
-  }
-
-  named = io.stat(@path) else fail io.error(@path, :changed)
-  is_unchanged = named.is_same_file(@file.file.stat())
-    and named.size == @contents.size
-    and @file.file.read_all() == @contents
-  if not is_unchanged { fail io.error(@path, :changed) }
-}
-
-// A log that can't be read can't be relied on either.
-pub fn ShipsLog.is_intact(self) -> Bool {
-  @verify() catch _ { return false }
-  true
 }
 
 // All that a new log of these orders holds.
