@@ -1,36 +1,35 @@
-import file_details
-import io
 import sim
-import system
 import tasks
 import server/scenarios {
-  CommandResult, HostProcess, becomes_true, main_host, read_file, read_file_bytes, remove_file,
-  run_command, set_disk_fault, start_command, write_file,
+  CommandResult, HostProcess, main_host, read_file, read_file_bytes, run_command, set_disk_fault,
+  write_file,
+}
+import ./log_helpers {
+  Meddling, ask, dropped_notice, edit_first_order, expect_unkept, heading, meddle, start_game,
 }
 
-test "each line is answered as it arrives, until the input ends" with scenarios {
-  scenarios.run(main, autostart: false, () => {
-    process = start_command("")
-    expect becomes_true(1s, () => process.stdout().contains("Bay 1: Independence Cove"))
-    process.type_text("h3\r\n")
-    expect becomes_true(1s, () => process.stdout().contains("The Republic is recognized"))
-    process.close_input()
-    expect process.wait_for_exit(1s) == 0
-    expect process.stdout().contains("with 1 bay won")
+with scenarios
+
+// Runs a scene on a simulated machine, where `run_command` and `start_game` run the real main.
+pub fn on_machine(scene: fn()) { scenarios.run(main, autostart: false, scene) }
+
+test "each line is answered as it arrives, until the input ends" {
+  on_machine(() => {
+    process = start_game("")
+    expect process.stdout().contains("Bay 1: Independence Cove")
+    expect ask(process, "h3\r").contains("The Republic is recognized")
+    expect ask(process, none).contains("with 1 bay won") and process.exit_code() == 0
   })
 }
 
-test "nothing after quit is obeyed" with scenarios {
-  scenarios.run(main, autostart: false, () => {
+test "nothing after quit is obeyed" {
+  on_machine(() => {
     expect run_command("", input: "quit\nh3\n").stdout.ends_with("with 0 bays won.\n\n")
   })
 }
 
-const heading = "Ship's log of the Republic of Rowboat\n"
-
-test "a missing or empty file starts a new log, of just the orders that change something"
-    with scenarios {
-  scenarios.run(main, autostart: false, () => {
+test "a missing or empty file starts a new log, of just the orders that change something" {
+  on_machine(() => {
     if each(false, true) { write_file("voyage.log", "") }
     input = "h3\nclear\nclear\nnext\ne3\na1\nd3\nlift d3\nhint\nhint\n"
     expect run_command("--log voyage.log", input) == run_command("", input)
@@ -38,8 +37,8 @@ test "a missing or empty file starts a new log, of just the orders that change s
   })
 }
 
-test "a resumed voyage goes on as if it had only arrived in its bay again" with scenarios {
-  scenarios.run(main, autostart: false, () => {
+test "a resumed voyage goes on as if it had only arrived in its bay again" {
+  on_machine(() => {
     before = "h3\nclear\nnext\ne3\na1\nd3\nlift d3\nhint\nhint\n"
     after = "hint\nbays\nundo\nbay 1\nundo\nundo\nundo\n"
     _ = run_command("--log voyage.log", before)
@@ -52,8 +51,8 @@ test "a resumed voyage goes on as if it had only arrived in its bay again" with 
   })
 }
 
-test "a log can spell its orders any way, and its last one can be cut short" with scenarios {
-  scenarios.run(main, autostart: false, () => {
+test "a log can spell its orders any way, and its last one can be cut short" {
+  on_machine(() => {
     story = """
       {heading}H3\nnext\nanchor h2 and e3\nnext\nJ3, G5\nnext\ni4 l5 e3\nbay 4\nNEXT\nd1 f3 h6
       clear\nclear\nnext\nj3 c4 i7 f3\nnext\nm2 g2 i7 i2\nundo\nnext\nn3 g6 h2 k3 b2
@@ -72,8 +71,8 @@ test "a log can spell its orders any way, and its last one can be cut short" wit
   })
 }
 
-test "a next in a log goes to the very next bay, even one that's won" with scenarios {
-  scenarios.run(main, autostart: false, () => {
+test "a next in a log goes to the very next bay, even one that's won" {
+  on_machine(() => {
     log = "{heading}bay 2\nh2 e3\nbay 1\n{each("next", " NEXT,")}\nlift h2\n"
     write_file("a.log", log)
     resumed = run_command("--log a.log", "undo\n").stdout
@@ -82,8 +81,8 @@ test "a next in a log goes to the very next bay, even one that's won" with scena
   })
 }
 
-test "a next that passes bays is logged by its destination, and resumes there" with scenarios {
-  scenarios.run(main, autostart: false, () => {
+test "a next that passes bays is logged by its destination, and resumes there" {
+  on_machine(() => {
     (arguments, ending) = each(("--log a.log", ""), ("", "save a.log\n"))
     _ = run_command(arguments, "Next\nh2 e3\nbay 1\nNext\ng5\n{ending}")
     expect read_file("a.log") == "{heading}Next\nh2 e3\nbay 1\nbay 3\ng5\n"
@@ -93,12 +92,8 @@ test "a next that passes bays is logged by its destination, and resumes there" w
   })
 }
 
-fn dropped_notice(line_number: Int) -> Text {
-  "Line {line_number} of the log had no line ending, so it was dropped.\n"
-}
-
-test "a log with no whole order gets the usual welcome" with scenarios {
-  scenarios.run(main, autostart: false, () => {
+test "a log with no whole order gets the usual welcome" {
+  on_machine(() => {
     (tail, notice) = each(("", ""), ("h3", dropped_notice(2)))
     write_file("a.log", heading + tail)
     usual = run_command("").stdout
@@ -107,8 +102,8 @@ test "a log with no whole order gets the usual welcome" with scenarios {
   })
 }
 
-test "a last line with no ending is dropped, and the welcome says so just once" with scenarios {
-  scenarios.run(main, autostart: false, () => {
+test "a last line with no ending is dropped, and the welcome says so just once" {
+  on_machine(() => {
     write_file("v.log", "{heading}h3")
     expect run_command("--log v.log", "bays\nh3\n").stdout.contains(
       "nobody's.\n\nLine 2 of the log had no line ending, so it was dropped.\nType a square,"
@@ -127,9 +122,9 @@ test "a last line with no ending is dropped, and the welcome says so just once" 
 test "resuming takes bytes out of a log just when the welcome says so" (
   ends_in_crlf: List<Bool>,
   rest: List<u8>,
-) with scenarios {
+) {
   set_time_limit(120s)
-  scenarios.run(main, autostart: false, () => {
+  on_machine(() => {
     var whole = Text(heading)
     for is_crlf in ends_in_crlf {
       whole.add(if is_crlf { "e4\r\n" } else { "e4\n" })
@@ -157,16 +152,16 @@ fn expect_refusal(reason: Str) {
   expect read_file_bytes("a.log") == before
 }
 
-test "a file without the whole heading is refused, and left as it was" with scenarios {
-  scenarios.run(main, autostart: false, () => {
+test "a file without the whole heading is refused, and left as it was" {
+  on_machine(() => {
     bare = heading.trim()
     write_file("a.log", each("Buy oars.", "Ship's", bare, "{bare}\r", "{bare} \n", "\n{heading}"))
     expect_refusal("It doesn't begin with the line \"{bare}\".")
   })
 }
 
-test "a log is refused at its first bad line, and left as it was" with scenarios {
-  scenarios.run(main, autostart: false, () => {
+test "a log is refused at its first bad line, and left as it was" {
+  on_machine(() => {
     (line, reason) = each(
       ("anchor c3 d3 e3", "This bay gives you only 2 buoys."),
       ("undo", "There's no move to take back."),
@@ -178,20 +173,19 @@ test "a log is refused at its first bad line, and left as it was" with scenarios
   })
 }
 
-test "a file that can't be read or written is refused" with scenarios {
-  scenarios.run(main, autostart: false, () => {
+test "a file that can't be read or written is refused" {
+  on_machine(() => {
     if each(false, true) { write_file("a.log", heading) }
     main_host().edit_disk(disk => disk.denied.push("a.log"))
     expect_refusal("It can't be read or written: access is denied.")
   })
 }
 
-test "a log is refused while another run keeps it" with scenarios {
-  scenarios.run(main, autostart: false, () => {
-    (arguments, input) = each(("--log a.log", "h3\n"), ("", "save a.log\nh3\n"))
-    keeper = start_command(arguments)
-    keeper.type_text(input)
-    expect becomes_true(1s, () => keeper.stdout().contains("recognized"))
+test "a log is refused while another run keeps it" {
+  on_machine(() => {
+    (arguments, input) = each(("--log a.log", "h3"), ("", "save a.log\nh3"))
+    keeper = start_game(arguments)
+    expect ask(keeper, input).contains("recognized")
     expect_refusal("Another run is keeping this log.")
     keeper.signal(:kill)
     _ = keeper.wait_for_exit(1s)
@@ -199,27 +193,22 @@ test "a log is refused while another run keeps it" with scenarios {
   })
 }
 
-test "an order that can't be logged ends the run, and gets no reply" with scenarios {
-  scenarios.run(main, autostart: false, () => {
-    process = start_command("--log a.log")
-    process.type_text("e4\n")
-    expect becomes_true(1s, () => process.stdout().contains("Buoys: E4"))
-    answered = process.stdout()
+test "an order that can't be logged ends the run, and gets no reply" {
+  on_machine(() => {
+    process = start_game("--log a.log")
+    expect ask(process, "e4").contains("Buoys: E4")
     set_disk_fault(each(:full, :error))
-    process.type_text("move e4 h3\n")
-    expect process.wait_for_exit(1s) == 1 and process.stdout() == answered
-    expect process.stderr().starts_with("rowboat: The log can't be kept up: a.log: ")
+    expect_unkept(process, "a.log", "move e4 h3")
     expect read_file("a.log") == "{heading}e4\n"
   })
 }
 
-test "a log that's removed or added to during play ends the run" with scenarios {
-  scenarios.run(main, autostart: false, () => {
-    process = start_command("--log a.log")
-    expect becomes_true(1s, () => process.stdout().contains("Bay 1"))
-    if each(false, true) { remove_file("a.log") } else { write_file("a.log", "{heading}next\n") }
-    process.type_text("h3\n")
-    expect process.wait_for_exit(1s) == 1 and not process.stdout().contains("recognized")
+test "a log that's removed or added to during play ends the run" {
+  on_machine(() => {
+    process = start_game("--log a.log")
+    expect process.stdout().contains("Bay 1")
+    meddle(each(:remove, :add_line), "a.log")
+    expect_unkept(process, "a.log", "h3")
   })
 }
 
@@ -229,8 +218,8 @@ fn last_replies(result: CommandResult, count: Size) -> List<Text> {
   replies[..replies.size - 1].last_items(count).map(reply => Text(reply))
 }
 
-test "save writes the voyage so far and keeps it up, and doesn't affect hints" with scenarios {
-  scenarios.run(main, autostart: false, () => {
+test "save writes the voyage so far and keeps it up, and doesn't affect hints" {
+  on_machine(() => {
     voyage = "h3\nundo\nbay 12\nl6\nbay 9\nk7 f5\n"
     first = run_command("", "{voyage}hint\nSAVE  My Voyage, 1.log \nhint\nmove k7 h7\n").stdout
     expect first.contains("\nThe log is now kept in My Voyage, 1.log.\n\n\nThe pilot sighs,")
@@ -244,8 +233,8 @@ test "save writes the voyage so far and keeps it up, and doesn't affect hints" w
   })
 }
 
-test "save is refused for the first reason that applies, and play goes on" with scenarios {
-  scenarios.run(main, autostart: false, () => {
+test "save is refused for the first reason that applies, and play goes on" {
+  on_machine(() => {
     write_file("notes.txt", "Buy oars.\n")
     refused = "save\nsave notes.txt\nsave .\nsave nowhere/a.log\n"
     expect last_replies(run_command("", "{refused}save /tmp/A.log\nsave\nsave notes.txt\n"), 7) == [
@@ -263,21 +252,11 @@ test "save is refused for the first reason that applies, and play goes on" with 
   })
 }
 
-// Types the lines, or ends the input if they're none. Returns what's printed in the next second,
-// without the space around it.
-fn ask(process: HostProcess, lines: Str?) -> Text {
-  _ = tasks.sleep(1s)
-  seen = process.stdout().size
-  if lines is some(typed) { process.type_text("{typed}\n") } else { process.close_input() }
-  _ = tasks.sleep(1s)
-  process.stdout()[seen..].trim()
-}
-
-test "save rescues a voyage whose log was removed, under the old name or another" with scenarios {
-  scenarios.run(main, autostart: false, () => {
-    process = start_command("--log v.log")
+test "save rescues a voyage whose log was removed, under the old name or another" {
+  on_machine(() => {
+    process = start_game("--log v.log")
     _ = ask(process, "h3")
-    remove_file("v.log")
+    meddle(:remove, "v.log")
     name = each("rescue.log", "v.log")
     expect ask(process, "save {name}") == "The log is now kept in {name}."
     expect ask(process, "quit") == "The Republic ships its oars, with 1 bay won."
@@ -286,45 +265,41 @@ test "save rescues a voyage whose log was removed, under the old name or another
   })
 }
 
-test "quitting with a log that was removed fails, even after a save that's refused" with scenarios {
-  scenarios.run(main, autostart: false, () => {
-    process = start_command("--log v.log")
+test "quitting with a log that was removed fails, even after a save that's refused" {
+  on_machine(() => {
+    process = start_game("--log v.log")
     _ = ask(process, "h3")
-    remove_file("v.log")
+    meddle(:remove, "v.log")
     if each(false, true) {
       expect ask(process, "save") == "Name a file, as in save voyage.log."
       expect ask(process, "save nowhere/a.log") == "The log can't be written to nowhere/a.log."
     }
 
-    expect ask(process, "quit") == "" and process.wait_for_exit(1s) == 1
-    expect process.stderr().starts_with("rowboat: The log can't be kept up: v.log: ")
+    expect_unkept(process, "v.log", "quit")
   })
 }
 
-test "an edit that keeps the log's length ends the run at the next order" with scenarios {
-  scenarios.run(main, autostart: false, () => {
-    process = start_command("--log v.log")
+test "an edit that keeps the log's length ends the run at the next order" {
+  on_machine(() => {
+    process = start_game("--log v.log")
     _ = ask(process, "h3\nnext\nh2")
-    edited = "{heading}h3\nnext\ng3\n"
-    main_host().run_function(() => io.open_to_write("v.log").write_at(0, edited))
-    expect ask(process, "e3\nlift h2") == "" and process.wait_for_exit(1s) == 1
-    expect read_file("v.log") == edited
+    meddle(edit_first_order, "v.log")
+    expect_unkept(process, "v.log", "e3\nlift h2")
   })
 }
 
-test "a log that's touched before the sitting's first order is still kept up" with scenarios {
-  scenarios.run(main, autostart: false, () => {
+test "a log that's touched before the sitting's first order is still kept up" {
+  on_machine(() => {
     (arguments, opening) = each(("--log v.log", "look"), ("", "save v.log"))
-    process = start_command(arguments)
+    process = start_game(arguments)
     _ = ask(process, opening)
-    now = system.FileTime.of(Clock.now())
-    main_host().run_function(() => file_details.set_times("v.log", now, now))
+    meddle(:touch, "v.log")
     expect ask(process, "h3").contains("recognized") and read_file("v.log") == "{heading}h3\n"
   })
 }
 
-test "a save that finds the disk full leaves no file" with scenarios {
-  scenarios.run(main, autostart: false, () => {
+test "a save that finds the disk full leaves no file" {
+  on_machine(() => {
     set_disk_fault(:full)
     expect last_replies(run_command("", "h3\nsave a.log\n"), 1)
       == ["The log can't be written to a.log."]
@@ -332,8 +307,8 @@ test "a save that finds the disk full leaves no file" with scenarios {
   })
 }
 
-test "help explains save and --log" with scenarios {
-  scenarios.run(main, autostart: false, () => {
+test "help explains save and --log" {
+  on_machine(() => {
     help = run_command("", "help\n").stdout
     expect help.contains("save FILE") and help.contains("--log FILE")
   })
@@ -361,9 +336,9 @@ fn view_after(order_count: Size) -> CommandResult {
   view_of("model.log")
 }
 
-test "whatever fails, the log has each answered order, and at most one more" with scenarios {
+test "whatever fails, the log has each answered order, and at most one more" {
   set_time_limit(120s)
-  scenarios.run(main, autostart: false, () => {
+  on_machine(() => {
     is_cut_short = each(false, true)
     if is_cut_short { write_file("a.log", "{heading}anchor e4 and") }
     played = simulate(() => run_command("--log a.log", course.join("\n")))
@@ -373,9 +348,9 @@ test "whatever fails, the log has each answered order, and at most one more" wit
   })
 }
 
-test "whatever fails, save writes the whole voyage or no file" with scenarios {
+test "whatever fails, save writes the whole voyage or no file" {
   set_time_limit(120s)
-  scenarios.run(main, autostart: false, () => {
+  on_machine(() => {
     input = (course[..3] + ["save a.log"] + course[3..]).join("\n")
     played = simulate(() => run_command("", input))
     if played.stdout.contains("now kept") {
@@ -388,9 +363,9 @@ test "whatever fails, save writes the whole voyage or no file" with scenarios {
   })
 }
 
-test "runs that race for one log lose none of each other's orders" with scenarios {
+test "runs that race for one log lose none of each other's orders" {
   set_time_limit(120s)
-  scenarios.run(main, autostart: false, () => {
+  on_machine(() => {
     runs = [("--log a.log", "next\n"), ("--log a.log", "next\n"), ("", "save a.log\nnext\n")]
     results = simulate(
       only: [],
@@ -399,53 +374,6 @@ test "runs that race for one log lose none of each other's orders" with scenario
     keepers =
       results[..2].count(result => result.exit_code == 0) + results[2].stdout.count("now kept")
     expect read_file("a.log") == heading + "next\n".repeat(keepers)
-  })
-}
-
-// What someone else might do to a log during play.
-type Meddling =
-  | remove
-  | move_away
-  | swap_for_copy
-  | add_line
-  | cut_last_byte
-  | edit_byte(at: u8)
-  | edit_and_backdate(at: u8)
-  | write_same_bytes
-  | touch
-  | back_up
-  | deny_access
-
-fn meddle(how: Meddling, name: Str) {
-  path = system.any_path(name)
-  main_host().run_function(() => {
-    before = file_details.metadata(path, follow: true) else panic("the log exists")
-    if before.mode == 0 { file_details.chmod(path, 0o644) }
-    var contents = io.read(path)
-    if how is :edit_byte(at) | :edit_and_backdate(at) and not contents.is_empty() {
-      contents[Int(at) % contents.size] ^= 1
-    }
-
-    now = system.FileTime.of(Clock.now())
-    match how {
-      :remove => io.remove(path)
-      :move_away => io.rename(path, "moved.log")
-      :swap_for_copy => io.save(path, contents)
-      :add_line => io.open_to_write(path).add("next\n")
-      :cut_last_byte => io.open_to_write(path).resize(max(contents.size - 1, 0))
-      :edit_byte(_) | :write_same_bytes => io.open_to_write(path).write_at(0, contents)
-      :edit_and_backdate(_) => {
-        io.open_to_write(path).write_at(0, contents)
-        file_details.set_times(path, before.modified, before.accessed)
-      }
-      :touch => file_details.set_times(path, now, now)
-      :back_up => {
-        io.copy_file(path, "copy.bak")
-        io.remove("link.bak")
-        file_details.make_hard_link(path, "link.bak")
-      }
-      :deny_access => file_details.chmod(path, 0)
-    }
   })
 }
 
@@ -460,14 +388,6 @@ data Sitting {
 }
 
 fn Sitting.is_kept(self) -> Bool { @is_first_file and read_file(@name) == @voyage }
-
-// Expects the lines to end the run with an explanation and no reply, and the file to be left alone.
-fn Sitting.expect_failure(self, lines: Str?) {
-  before = read_file_bytes(@name)
-  expect ask(@process, lines) == "" and @process.wait_for_exit(1s) == 1
-  expect @process.stderr().starts_with("rowboat: The log can't be kept up: {@name}: ")
-  expect read_file_bytes(@name) == before
-}
 
 fn Sitting.save(edit self, name: Str) {
   (was_kept, before) = (@is_kept(), read_file_bytes(name))
@@ -487,17 +407,17 @@ test "whatever is done to a log, it's said to be kept just when it has the whole
   steps: List<Step>,
   is_resumed: Bool,
   types_quit: Bool,
-) with scenarios {
+) {
   set_time_limit(120s)
-  scenarios.run(main, autostart: false, () => {
+  on_machine(() => {
     voyage = if is_resumed { "{heading}h3\nclear\n" } else { heading }
     if is_resumed { write_file("a.log", voyage) }
-    var sitting = Sitting { process: start_command("--log a.log"), voyage }
+    var sitting = Sitting { process: start_game("--log a.log"), voyage }
     for index, step in steps {
       _ = tasks.sleep(1s)
       match step {
         :play => {
-          if not sitting.is_kept() { return sitting.expect_failure("e4") }
+          if not sitting.is_kept() { return expect_unkept(sitting.process, sitting.name, "e4") }
           expect ask(sitting.process, "e4").contains("Buoys: ")
           sitting.voyage.add("e4\n")
           expect sitting.is_kept()
@@ -514,7 +434,7 @@ test "whatever is done to a log, it's said to be kept just when it has the whole
 
     _ = tasks.sleep(1s)
     ending: Str? = if types_quit { "quit" } else { none }
-    if not sitting.is_kept() { return sitting.expect_failure(ending) }
+    if not sitting.is_kept() { return expect_unkept(sitting.process, sitting.name, ending) }
     expect ask(sitting.process, ending).starts_with("The Republic ships its oars")
     expect sitting.process.wait_for_exit(1s) == 0 and sitting.is_kept()
   })
@@ -522,34 +442,34 @@ test "whatever is done to a log, it's said to be kept just when it has the whole
 
 test "each thing that's done to a log stops the next order just when it changes the log" (
   how: Meddling,
-) with scenarios {
+) {
   set_time_limit(120s)
-  scenarios.run(main, autostart: false, () => {
+  on_machine(() => {
     (arguments, opening, orders) = each(
       ("--log a.log", "look", ""),
       ("--log a.log", "h3", "h3\n"),
       ("", "h3\nsave a.log", "h3\n"),
       ("", "save a.log\nh3", "h3\n"),
     )
-    process = start_command(arguments)
+    process = start_game(arguments)
     _ = ask(process, opening)
     meddle(how, "a.log")
     if how is :write_same_bytes | :touch | :back_up | :deny_access {
       expect ask(process, "next\nquit").starts_with("Bay 2") and process.wait_for_exit(1s) == 0
       expect read_file("a.log") == "{heading}{orders}next\n"
     } else {
-      Sitting { process, voyage: heading + orders }.expect_failure("next")
+      expect_unkept(process, "a.log", "next")
     }
   })
 }
 
-test "a change in the very middle of an order is noticed by the end of the run" with scenarios {
+test "a change in the very middle of an order is noticed by the end of the run" {
   set_time_limit(120s)
-  scenarios.run(main, autostart: false, () => {
-    process = start_command("--log a.log")
+  on_machine(() => {
+    process = start_game("--log a.log")
     _ = ask(process, "h3")
     operation = each(1..=20)
-    how = each(Meddling.edit_byte(38), :remove, :swap_for_copy, :add_line, :cut_last_byte)
+    how = each(edit_first_order, :remove, :swap_for_copy, :add_line, :cut_last_byte)
     (_, meddled) = sim.pause_at_file_operation(
       operation,
       1m,
