@@ -203,15 +203,6 @@ test "an order that can't be logged ends the run, and gets no reply" {
   })
 }
 
-test "a log that's removed or added to during play ends the run" {
-  on_machine(() => {
-    process = start_game("--log a.log")
-    expect process.stdout().contains("Bay 1")
-    meddle(each(:remove, :add_line), "a.log")
-    expect_unkept(process, "a.log", "h3")
-  })
-}
-
 // The last `count` replies before the farewell.
 fn last_replies(result: CommandResult, count: Size) -> List<Text> {
   replies = result.stdout.trim().split_text("\n\n\n").list()
@@ -276,25 +267,6 @@ test "quitting with a log that was removed fails, even after a save that's refus
     }
 
     expect_unkept(process, "v.log", "quit")
-  })
-}
-
-test "an edit that keeps the log's length ends the run at the next order" {
-  on_machine(() => {
-    process = start_game("--log v.log")
-    _ = ask(process, "h3\nnext\nh2")
-    meddle(edit_first_order, "v.log")
-    expect_unkept(process, "v.log", "e3\nlift h2")
-  })
-}
-
-test "a log that's touched before the sitting's first order is still kept up" {
-  on_machine(() => {
-    (arguments, opening) = each(("--log v.log", "look"), ("", "save v.log"))
-    process = start_game(arguments)
-    _ = ask(process, opening)
-    meddle(:touch, "v.log")
-    expect ask(process, "h3").contains("recognized") and read_file("v.log") == "{heading}h3\n"
   })
 }
 
@@ -440,27 +412,42 @@ test "whatever is done to a log, it's said to be kept just when it has the whole
   })
 }
 
+// Meddles with the log early in a sitting, and then types an order and quits.
+fn expect_stop_just_for_a_change(how: Meddling, order: Str) {
+  (arguments, opening, logged) = each(
+    ("--log a.log", "", ""),
+    ("--log a.log", "look", ""),
+    ("--log a.log", "h3", "h3\n"),
+    ("", "save a.log", ""),
+    ("", "h3\nsave a.log", "h3\n"),
+    ("", "save a.log\nh3", "h3\n"),
+  )
+  process = start_game(arguments)
+  expect process.stdout().contains("Bay 1")
+  if not opening.is_empty() { _ = ask(process, opening) }
+  _ = tasks.sleep(1s)
+  meddle(how, "a.log")
+  if how is not :write_same_bytes | :touch | :back_up | :deny_access {
+    return expect_unkept(process, "a.log", "{order}\nquit")
+  }
+
+  replies = ask(process, "{order}\nquit")
+  expect replies.starts_with("Bay 2") == (order == "next") and process.exit_code() == 0
+  expect replies.contains("recognized") == (order == "h3" and logged.is_empty())
+  expect read_file("a.log") == "{heading}{logged}{order}\n"
+}
+
+test "a log that's changed stops the next order, and one that's only touched doesn't" {
+  set_time_limit(120s)
+  how = each(Meddling.remove, :add_line, edit_first_order, :touch)
+  on_machine(() => expect_stop_just_for_a_change(how, each("h3", "next")))
+}
+
 test "each thing that's done to a log stops the next order just when it changes the log" (
   how: Meddling,
 ) {
   set_time_limit(120s)
-  on_machine(() => {
-    (arguments, opening, orders) = each(
-      ("--log a.log", "look", ""),
-      ("--log a.log", "h3", "h3\n"),
-      ("", "h3\nsave a.log", "h3\n"),
-      ("", "save a.log\nh3", "h3\n"),
-    )
-    process = start_game(arguments)
-    _ = ask(process, opening)
-    meddle(how, "a.log")
-    if how is :write_same_bytes | :touch | :back_up | :deny_access {
-      expect ask(process, "next\nquit").starts_with("Bay 2") and process.wait_for_exit(1s) == 0
-      expect read_file("a.log") == "{heading}{orders}next\n"
-    } else {
-      expect_unkept(process, "a.log", "next")
-    }
-  })
+  on_machine(() => expect_stop_just_for_a_change(how, "next"))
 }
 
 test "a change in the very middle of an order is noticed by the end of the run" {

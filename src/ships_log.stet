@@ -82,7 +82,7 @@ fn lock(path: Path) -> io.Appender {
 
   // Until its first write, an appender takes a mere touch for an edit. Adding nothing counts as
   // that write, though std doesn't document it. If that changes, these fail:
-  // - "a log that's touched before the sitting's first order is still kept up", in main.tests
+  // - "a log that's changed stops the next order, and one that's only touched doesn't"
   // - the check of a touch during a replay, in test/log.sh
   file.add("")
   file
