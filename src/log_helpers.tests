@@ -4,12 +4,18 @@ import file_details
 import io
 import system
 import tasks
-import server/scenarios { HostProcess, main_host, read_file_bytes, start_command }
+import server/scenarios { CommandResult, HostProcess, main_host, read_file_bytes, start_command }
 
 pub const heading = "Ship's log of the Republic of Rowboat\n"
 
 pub fn dropped_notice(line_number: Int) -> Text {
   "Line {line_number} of the log had no line ending, so it was dropped.\n"
+}
+
+// The last `count` replies before the farewell.
+pub fn last_replies(result: CommandResult, count: Size) -> List<Text> {
+  replies = result.stdout.trim().split_text("\n\n\n").list()
+  replies[..replies.size - 1].last_items(count).map(reply => Text(reply))
 }
 
 // Starts a run that goes on until it's told to stop, and gives it a second to print its welcome.
