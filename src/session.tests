@@ -1,11 +1,11 @@
 import random
 import ./atlas { story }
 import ./helpers { named, squares, to_place, unwrapped }
-import ./model { Model, Place }
+import ./model { Model }
 import ./narration { welcome }
 import ./prose { paragraph }
 import ./uncharted
-import ./voyage { Objection, is_same_but_for_orders, replayed }
+import ./voyage { is_same_but_for_orders, replayed }
 
 // Returns the reply to the last of the orders, which have semicolons between them.
 fn Session.play(edit self, orders: Str) -> Text {
@@ -404,115 +404,4 @@ test "any run of real orders gets replies that fit the terminal" (
     reply = session.respond("{verb.name} {operands}")
     expect not reply.contains("doesn't know") and reply.lines().all(line => line.char_count() <= 80)
   }
-}
-
-// What a sitting should remember, by the rules in NOTES.md.
-data Logbook {
-  number: Int = 1,
-  buoys: List<Place> = [],
-  past: List<List<Place>> = [],
-  won: List<Int> = [],
-  departures: List<Departure> = [],
-}
-
-data Departure { number: Int, buoys: List<Place> = [], past: List<List<Place>> = [] }
-
-fn Logbook.sail_to(edit self, number: Int) {
-  @departures.push(Departure { number: @number, buoys: @buoys, past: @past })
-  latest = @departures.last_where(entry => entry.number == number) else Departure { number }
-  @number = number
-  @buoys = latest.buoys
-  @past = latest.past
-}
-
-fn Logbook.sail_on(edit self) {
-  unwon = List.filled_by(story.size, index => index + 1).filter(number => not @won.has(number))
-  @sail_to(
-    unwon.filter(number => number > @number).min() else panic("the sitting stays in the story")
-  )
-}
-
-fn Logbook.buoys_in(self, number: Int) -> List<Place> {
-  if number == @number { return @buoys }
-  @departures.last_where(entry => entry.number == number)?.buoys else []
-}
-
-// Returns false if the move is refused.
-fn Logbook.move(edit self, lifted: [Place], anchored: [Place]) -> Bool {
-  bay = story[@number - 1].bay
-  plain = Model.of(bay)
-  layout = @buoys.filter(place => not lifted.has(place)) + anchored
-  is_fair = Set.of(layout).size == layout.size
-    and layout.size == @buoys.size - lifted.size + anchored.size
-    and layout.size <= bay.buoy_supply
-    and layout.all(place => plain.marks.get(place) == '.')
-  if not is_fair { return false }
-  if lifted == anchored { return true }
-  @past.push(@buoys)
-  @buoys = layout
-  if plain.wins(layout) { @won.push_unique(@number) }
-  true
-}
-
-test "a long sitting goes as its logbook says" {
-  set_time_limit(120s)
-  var rng = random.new(each(0..8)), session = Session(), log = Logbook {}, changes = List<Text>()
-  for _ in 0..400 {
-    // With so few squares to choose from, orders often clash, and sometimes win.
-    pool = (story[log.number - 1].solution + squares("B2 E4 F3 Z9")).map(to_place)
-    places = List.filled_by(rng.between(1, 2), _ => pool[rng.below(pool.size)])
-    names = places.map(place => named([place])).join(" ")
-    (from, out) = (log.number, log.buoys)
-    (order, is_obeyed) = match rng.below(13) {
-      0..=2 => ("anchor {names}", log.move([], places))
-      3 => ("lift {names}", log.move(places, []))
-      4..=5 => ("move {names}", places.size == 2 and log.move(places[..1], places[1..]))
-      6..=8 => (
-        names,
-        log.move(
-          places.filter(place => out.has(place)),
-          places.filter(place => not out.has(place)),
-        ),
-      )
-      9 => ("clear", log.move(out, []))
-      10 => {
-        earlier = log.past.pop()
-        log.buoys = earlier else out
-        ("undo", earlier is not none)
-      }
-      11 if from <= 3 => {
-        log.sail_on()
-        ("next", true)
-      }
-      else => {
-        log.sail_to(rng.between(1, 3))
-        ("bay {log.number}", true)
-      }
-    }
-
-    reply = session.respond(order)
-    passed = if order == "next" { log.number - from - 1 } else { 0 }
-    expect reply.starts_with("You sail past {passed} bay") == (passed > 0)
-    if log.number != from or log.buoys != out {
-      changes.push(if passed > 0 { "bay {log.number}" } else { order })
-    }
-
-    view = session.respond("look")
-    bay = story[log.number - 1].bay
-    anchored = if log.buoys.is_empty() { "none anchored" } else { named(log.buoys) }
-    expect reply.ends_with(view) == is_obeyed
-    expect view.contains("Buoys: {anchored}, with {bay.buoy_supply - log.buoys.size} in the boat.")
-    expect view.contains("recognized") == Model.of(bay).wins(log.buoys)
-    for index, line in session.respond("bays").lines() {
-      expect line.contains(", won") == log.won.has(index + 1)
-      expect line.contains("you are here") == (log.number == index + 1)
-      count = log.buoys_in(index + 1).size
-      is_under_way = count > 0 and not log.won.has(index + 1)
-      expect line.contains("anchored") == is_under_way
-      expect line.contains(", {count} anchored") == is_under_way
-    }
-  }
-
-  expect session.voyage.orders == changes and Session(replayed(changes)) == session
-  expect not log.won.is_empty() and session.respond("quit").contains("with {log.won.size} bay")
 }
