@@ -2,6 +2,7 @@
 import server/scenarios { CommandResult, read_file, run_command, write_file }
 import ./log_helpers { dropped_notice, heading }
 import ./main { on_machine }
+import ./wins { win_in }
 
 with scenarios
 
@@ -30,6 +31,7 @@ test "a resumed voyage goes on as if it had only arrived in its bay again" {
 
 test "a log can spell its orders any way, and its last one can be cut short" {
   on_machine(() => {
+    // This wins the first seven bays, and leaves one buoy of the eighth's win, G3, out of place.
     story = """
       {heading}H3\nnext\nanchor h2 and e3\nnext\nJ3, G5\nnext\ni4 l5 e3\nbay 4\nNEXT\nd1 f3 h6
       clear\nclear\nnext\nj3 c4 i7 f3\nnext\nm2 g2 i7 i2\nundo\nnext\nn3 g6 h2 k3 b2
@@ -50,7 +52,7 @@ test "a log can spell its orders any way, and its last one can be cut short" {
 
 test "a next in a log goes to the very next bay, even one that's won" {
   on_machine(() => {
-    log = "{heading}bay 2\nh2 e3\nbay 1\n{each("next", " NEXT,")}\nlift h2\n"
+    log = "{heading}bay 2\n{win_in(2)}\nbay 1\n{each("next", " NEXT,")}\nlift h2\n"
     write_file("a.log", log)
     resumed = run_command("--log a.log", "undo\n").stdout
     expect resumed.contains("Bay 2: Ferry Narrows") and resumed.contains("Buoys: E3, with 1")
@@ -61,8 +63,8 @@ test "a next in a log goes to the very next bay, even one that's won" {
 test "a next that passes bays is logged by its destination, and resumes there" {
   on_machine(() => {
     (arguments, ending) = each(("--log a.log", ""), ("", "save a.log\n"))
-    _ = run_command(arguments, "Next\nh2 e3\nbay 1\nNext\ng5\n{ending}")
-    expect read_file("a.log") == "{heading}Next\nh2 e3\nbay 1\nbay 3\ng5\n"
+    _ = run_command(arguments, "Next\n{win_in(2)}\nbay 1\nNext\ng5\n{ending}")
+    expect read_file("a.log") == "{heading}Next\n{win_in(2)}\nbay 1\nbay 3\ng5\n"
     resumed = run_command("--log a.log", "bay 1\nnext\n").stdout
     expect resumed.count("Bay 3: Gull Rock") == 2 and resumed.count("Buoys: G5,") == 2
     expect resumed.count("You sail past 1 bay") == 1

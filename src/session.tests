@@ -6,6 +6,7 @@ import ./narration { welcome }
 import ./prose { paragraph }
 import ./uncharted
 import ./voyage { is_same_but_for_orders, replayed }
+import ./wins { last_bay, win_in }
 
 // Returns the reply to the last of the orders, which have semicolons between them.
 fn Session.play(edit self, orders: Str) -> Text {
@@ -137,7 +138,7 @@ test "typing lift and a hint's list lifts exactly the buoys that it names" {
 }
 
 test "a number leads to its own bay, with nothing left over from the last one" {
-  number = each(2, 8, 9, 1000, (1 << 32) + 9, Int.max_value())
+  number = each(2, 8, 9, 1000, (1 << 32) + 9, last_bay)
   var session = Session()
   _ = session.play(each("e4; bay {number}", "e4; bay {number - 1}; next"))
   expected = if number <= 8 { story[number - 1] } else { uncharted.discover(number) }
@@ -163,7 +164,7 @@ test "each bay keeps its buoys, their order and its own moves to undo" {
 
 test "an invented bay keeps its buoys too" {
   var session = Session()
-  _ = session.play("bay 9; k7 f5")
+  _ = session.play("bay 9; k7 f5")  // H7 would complete the win.
   expect session.gists("bay 10; bay 9; h7; bay 8; next; undo; bay 9; undo; quit") == [
     "Buoys: none anchored, with 3 in the boat.",
     "Buoys: K7 and F5, with 1 in the boat.",
@@ -180,7 +181,7 @@ test "an invented bay keeps its buoys too" {
 test "arriving prints the heading, the briefing and what look would, with any recognition" {
   var session = Session()
   heading = "Bay 1: Independence Cove\n{paragraph(story[0].briefing)}\n\n"
-  won = session.play("h3")
+  won = session.play(win_in(1))
   expect won.contains("recognized in Independence Cove")
   expect session.play(each("next; bay 1", "bay 1")) == heading + won
   cleared = session.play("clear")
@@ -197,7 +198,7 @@ test "the first hint after any arrival is vague" {
 
 test "the edge of the world leaves the last bay as it was" {
   var session = Session()
-  before = session.play("bay {Int.max_value()}; b4")
+  before = session.play("bay {last_bay}; b4")
   expect session.play("next") == "This is the edge of the world."
   expect session.play("") == before
 }
@@ -215,7 +216,7 @@ const past_two = "You sail past 2 bays that you have won.\n\n"
 
 test "next passes a bay that's won, and doesn't count the one that it leaves" {
   var session = Session()
-  _ = session.play("bay 2; h2 e3; bay 1; h3")
+  _ = session.play("bay 2; {win_in(2)}; bay 1; {win_in(1)}")
   session.expect_next(3, past_one)
   expect session.play("bay 2").starts_with("Bay 2: ")
   session.expect_next(3)
@@ -223,7 +224,7 @@ test "next passes a bay that's won, and doesn't count the one that it leaves" {
 
 test "next passes a won bay whose buoys were lifted, and stops at an unwon one with buoys out" {
   var session = Session()
-  _ = session.play("bay 2; h2 e3; clear; next; j3 g5; next; i4; bay 1; hint")
+  _ = session.play("bay 2; {win_in(2)}; clear; next; {win_in(3)}; next; i4; bay 1; hint")
   session.expect_next(4, past_two)
   expect session.play("hint").starts_with("You can win from here.")
   expect session.gists("look; bay 2; undo") == [
@@ -235,7 +236,7 @@ test "next passes a won bay whose buoys were lifted, and stops at an unwon one w
 
 test "next stops between two bays that are won, and can't be undone" {
   var session = Session()
-  _ = session.play("bay 2; h2 e3; bay 4; i4 l5 e3; bay 1")
+  _ = session.play("bay 2; {win_in(2)}; bay 4; {win_in(4)}; bay 1")
   session.expect_next(3, past_one)
   expect session.play("undo") == "There's no move to take back."
   session.expect_next(5, past_one)
@@ -244,18 +245,17 @@ test "next stops between two bays that are won, and can't be undone" {
 
 test "next only goes forward, and passes uncharted bays too" {
   var session = Session()
-  _ = session.play("bay 8; n3 g6 h2 k3 g3; next; k7 f5 h7; bay 7")
+  _ = session.play("bay 8; {win_in(8)}; next; {win_in(9)}; bay 7")
   session.expect_next(10, past_two)
-  _ = session.play("bay 12; l6 c5 i4 f3; bay 11")
+  _ = session.play("bay 12; {win_in(12)}; bay 11")
   session.expect_next(13, past_one)
 }
 
 test "next can reach the last bay, and changes nothing when every bay ahead is won" {
-  last = Int.max_value()
   var session = Session()
-  _ = session.play("bay {last - 1}; l7 g6 e5 i6; bay {last - 2}")
-  session.expect_next(last, past_one)
-  _ = session.play("k5 e2 e5; bay {last - each(0, 1, 2)}; hint")
+  _ = session.play("bay {last_bay - 1}; {win_in(last_bay - 1)}; bay {last_bay - 2}")
+  session.expect_next(last_bay, past_one)
+  _ = session.play("{win_in(last_bay)}; bay {last_bay - each(0, 1, 2)}; hint")
   before = session
   expect session.play("next") == "This is the edge of the world." and session == before
 }
@@ -264,21 +264,20 @@ const sail_on_advice = "***\nType next to sail on."
 const no_bay_advice = "***\nNo unwon bay lies ahead. Type bays for the list."
 
 test "a win with no unwon bay ahead doesn't say to type next" {
-  last = Int.max_value()
   var session = Session()
-  expect session.play("bay {last - 1}; l7 g6 e5 i6").ends_with(sail_on_advice)
+  expect session.play("bay {last_bay - 1}; {win_in(last_bay - 1)}").ends_with(sail_on_advice)
   for orders in [
-    "bay {last}; k5 e2 e5",
+    "bay {last_bay}; {win_in(last_bay)}",
     "look",
-    "bay {last - 1}",
-    "bay {last - 2}; i6 e5 k7",
+    "bay {last_bay - 1}",
+    "bay {last_bay - 2}; {win_in(last_bay - 2)}",
     "clear; undo",
   ] {
     expect session.play(orders).ends_with(no_bay_advice)
   }
 
   expect welcome(replayed(session.voyage.orders)).contains("{no_bay_advice}\n\nWelcome back.")
-  expect session.play("bay 1; h3").ends_with(sail_on_advice)
+  expect session.play("bay 1; {win_in(1)}").ends_with(sail_on_advice)
 }
 
 test "whatever is printed says to type next just when the bay is won and next would sail" {
@@ -287,7 +286,7 @@ test "whatever is printed says to type next just when the bay is won and next wo
   for _ in 0..120 {
     solution = named(session.voyage.here.puzzle.solution.map(to_place))
     order = match rng.below(8) {
-      0..=1 => "bay {Int.max_value() - rng.below(4)}"
+      0..=1 => "bay {last_bay - rng.below(4)}"
       2..=3 => solution
       else => rng.choice(["next", "undo", "clear", "look", "hint", "bays"]) else panic("has items")
     }
@@ -327,7 +326,9 @@ test "the story can be played to its end" {
 
 test "a bay stays won when its buoys are moved, or it's left and visited again" {
   var session = Session()
-  reply = session.play("h3; {each("move h3 b2", "lift h3", "clear", "undo", "next; bay 1; b2")}")
+  buoy = win_in(1)
+  change = each("move {buoy} b2", "lift {buoy}", "clear", "undo", "next; bay 1; b2")
+  reply = session.play("{buoy}; {change}")
   expect not reply.contains("recognized")
   expect session.play("bays")
     .starts_with("1  Independence Cove        1 buoy, won (you are here)\n")
@@ -347,7 +348,8 @@ test "an uncharted bay counts as won, but not toward the story" {
 
 test "bays counts the buoys that are out in each charted bay that isn't won" {
   var session = Session()
-  expect session.play("h3; bay 3; g5; clear; bay 4; i4 l5; bay 2; e3; bays").lines()[..4] == [
+  _ = session.play("{win_in(1)}; bay 3; g5; clear; bay 4; i4 l5; bay 2; e3")
+  expect session.play("bays").lines()[..4] == [
     "1  Independence Cove        1 buoy, won",
     "2  Ferry Narrows            2 buoys, 1 anchored (you are here)",
     "3  Gull Rock                2 buoys",
@@ -360,6 +362,8 @@ test "bays lists the uncharted bays that have buoys out and aren't won" {
   var session = Session()
   expect session.play("bay 12; l6; bay 10; bay 9; k7 f5; bays").lines()[9..]
     == ["You have buoys out in bays 9 and 12.", "You are in bay 9, Admiral's Cove."]
+
+  // H7 completes the win in bay 9.
   expect session.play("h7; lift h7; bay 1; bays").lines()[9..]
     == ["Of those, you have won 9.", "You have buoys out in bay 12."]
 }

@@ -1,5 +1,6 @@
 import ./narration { welcome }
 import ./session { Session }
+import ./wins { last_bay, win_in }
 
 pub fn replayed(orders: [Text]) -> Voyage {
   var voyage = Voyage()
@@ -25,9 +26,8 @@ test "an order that changes nothing can be replayed, and is welcomed back" {
 }
 
 test "a next can be replayed when every bay ahead is won" {
-  last = Int.max_value()
-  voyage = replayed(["bay {last}", "k5 e2 e5", "bay {last - 1}", "next"])
-  expect voyage.number == last and voyage.bays_won.has(last)
+  voyage = replayed(["bay {last_bay}", win_in(last_bay), "bay {last_bay - 1}", "next"])
+  expect voyage.number == last_bay and voyage.bays_won.has(last_bay)
 }
 
 test "a line that neither moves buoys nor sails can't be replayed" {
@@ -39,7 +39,7 @@ test "a line that neither moves buoys nor sails can't be replayed" {
 
 test "an order that play would refuse can't be replayed, for the same reason" {
   order = each("undo", "a1", "lift e4", "e4 e4", "next")
-  var voyage = replayed(["bay {Int.max_value()}"]), session = Session(voyage)
+  var voyage = replayed(["bay {last_bay}"]), session = Session(voyage)
   reply = session.respond(order)
   expect voyage.replay(order) fails Objection(objection) and objection.reason == reply
 }
