@@ -1,6 +1,7 @@
 // The program's input and output. The tests of its log are in the log_*.tests files.
 import server/scenarios { run_command }
-import ./log_helpers { ask, start_game }
+import ./helpers { unwrapped }
+import ./log_helpers { ask, last_replies, start_game }
 
 with scenarios
 
@@ -22,9 +23,10 @@ test "nothing after quit is obeyed" {
   })
 }
 
-test "help explains save and --log" {
+test "help explains next, save and --log" {
   on_machine(() => {
-    help = run_command("", "help\n").stdout
+    help = unwrapped(last_replies(run_command("", "help\n"), 1)[0])
+    expect help.contains("next sail to the first bay after this one that you haven't won")
     expect help.contains("save FILE") and help.contains("--log FILE")
   })
 }

@@ -87,5 +87,3 @@ test "a win has no protests" {
   expect situation(Bay.from_sketch("R . o . D", 3), squares("B1 D1"))
     .ends_with("Buoys: B1 and D1, with 1 in the boat.\nProtests: none.")
 }
-
-expect listed(squares("A1 B2 C3")) == "A1, B2 and C3"

@@ -1,6 +1,6 @@
 // Helpers for the tests that play a session, and the tests of any order. The session_*.tests files
 // each have one subject, narration.tests has wins and `bays`, and voyage.tests has replay.
-import ./helpers { squares, unwrapped }
+import ./helpers { squares }
 
 // Returns the reply to the last of the orders, which have semicolons between them.
 pub fn play(edit session: Session, orders: Str) -> Text {
@@ -31,12 +31,6 @@ test "questions are answered for the buoys that are out" {
   expect play(edit session, "survey i4").ends_with("would claim I4.")
   expect play(edit session, "survey").contains("(*)")
   expect session.voyage.here.game.buoys == squares("E3")
-}
-
-test "help says what next does" {
-  var session = Session()
-  expect unwrapped(play(edit session, "help"))
-    .contains("next sail to the first bay after this one that you haven't won")
 }
 
 test "any line gets a reply that fits the terminal" (lines: List<Text>) {

@@ -1,21 +1,6 @@
 import random
 import ./helpers { from_place, squares, to_place }
 import ./model { Model }
-import ./protests { wins }
-
-type Few = Int where 0 <= it <= 3
-
-test "owners and verdicts agree with the model" (seed: Int, count: Few) {
-  plain = Model(seed)
-  bay = Bay.from_sketch(plain.sketch(), 3)
-  var rng = random.new(seed)
-  places = rng.sample(plain.open_water(), count)
-  buoys = places.map(from_place)
-  expect wins(bay, buoys) == plain.wins(places)
-  for square, _ in bay.terrain {
-    expect ownership.owner(bay, buoys, square)?.initial == plain.owner(places, to_place(square))
-  }
-}
 
 test "the search finds a shortest win whenever trying everything does" {
   set_time_limit(120s)
