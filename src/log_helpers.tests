@@ -93,3 +93,9 @@ pub fn meddle(how: Meddling, name: Str) {
     }
   })
 }
+
+// Takes back `move_away` or `edit_byte`, which flips the same bit again.
+pub fn put_back(how: Meddling, name: Str) {
+  if how is not :move_away { return meddle(how, name) }
+  main_host().run_function(() => io.rename("moved.log", system.any_path(name)))
+}

@@ -2,7 +2,9 @@
 import sim
 import tasks
 import server/scenarios { HostProcess, read_file, read_file_bytes, run_command, write_file }
-import ./log_helpers { Meddling, ask, edit_first_order, expect_unkept, heading, meddle, start_game }
+import ./log_helpers {
+  Meddling, ask, edit_first_order, expect_unkept, heading, meddle, put_back, start_game,
+}
 import ./main { on_machine }
 
 with scenarios
@@ -90,6 +92,20 @@ test "quitting with a log that was removed fails, even after a save that's refus
     }
 
     expect_unkept(process, "v.log", "quit")
+  })
+}
+
+test "a log that's put back as it was counts as kept again, even after a save that's refused" {
+  on_machine(() => {
+    process = start_game("--log v.log")
+    _ = ask(process, "h3")
+    how = each(Meddling.move_away, edit_first_order)
+    meddle(how, "v.log")
+    expect ask(process, "save") == "Name a file, as in save voyage.log."
+    put_back(how, "v.log")
+    expect ask(process, "save") == "The log is already kept in v.log."
+    expect ask(process, "next\nquit").starts_with("Bay 2") and process.exit_code() == 0
+    expect read_file("v.log") == "{heading}h3\nnext\n"
   })
 }
 

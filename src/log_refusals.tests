@@ -20,6 +20,13 @@ test "a file without the whole heading is refused, and left as it was" {
   })
 }
 
+test "a log with a byte-order mark is refused as having no heading" {
+  on_machine(() => {
+    write_file("a.log", "\u{feff}{heading}h3\n")
+    expect_refusal("It doesn't begin with the line \"{heading.trim()}\".")
+  })
+}
+
 test "a log is refused at its first bad line, and left as it was" {
   on_machine(() => {
     (line, reason) = each(

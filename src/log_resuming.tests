@@ -1,6 +1,6 @@
 // What --log starts and brings back, and what becomes of a last line with no ending.
 import server/scenarios { CommandResult, read_file, run_command, write_file }
-import ./log_helpers { dropped_notice, heading }
+import ./log_helpers { dropped_notice, heading, last_replies }
 import ./main { on_machine }
 import ./wins { win_in }
 
@@ -12,6 +12,15 @@ test "a missing or empty file starts a new log, of just the orders that change s
     input = "h3\nclear\nclear\nnext\ne3\na1\nd3\nlift d3\nhint\nhint\n"
     expect run_command("--log voyage.log", input) == run_command("", input)
     expect read_file("voyage.log") == "{heading}h3\nclear\nnext\ne3\nd3\nlift d3\n"
+  })
+}
+
+test "a log that's started in an empty file counts as kept at once" {
+  on_machine(() => {
+    write_file("v.log", "")
+    result = run_command("--log v.log", "save\nh3\nquit\n")
+    expect last_replies(result, 2)[0] == "The log is already kept in v.log."
+    expect result.exit_code == 0 and read_file("v.log") == "{heading}h3\n"
   })
 }
 
@@ -47,6 +56,19 @@ test "a log can spell its orders any way, and its last one can be cut short" {
     second = run_command("--log story.log", "bays\nundo\n").stdout
     expect second.contains("Type next to sail on.\n\nWelcome back. The log shows 8 bays won.")
     expect second.count(", won") == 8 and second.contains("Buoys: N3, G6, H2, K3 and B2,")
+  })
+}
+
+test "a log's orders that change nothing leave nothing to undo" {
+  on_machine(() => {
+    log = "{heading}clear\nbay 1\nE4\nmove e4 e4\nmove e4 to h3\n".replace("\n", "\r\n")
+    write_file("v.log", log)
+    result = run_command("--log v.log", "undo\nundo\nundo\nq\nh3\n")
+    replies = last_replies(result, 3)
+    expect replies[0].contains("Buoys: E4,") and replies[1].contains("Buoys: none anchored,")
+    expect replies[2] == "There's no move to take back."
+    expect result.exit_code == 0 and result.stdout.ends_with("with 1 bay won.\n\n")
+    expect read_file("v.log") == "{log}undo\nundo\n"
   })
 }
 
