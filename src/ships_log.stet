@@ -81,9 +81,10 @@ fn lock(path: Path) -> io.Appender {
   var file = io.open_appender(path, wait: 0s)
 
   // Until its first write, an appender takes a mere touch for an edit. Adding nothing counts as
-  // that write, though std doesn't document it. If that changes, these fail:
-  // - "a log that's changed stops the next order, and one that's only touched doesn't"
-  // - the check of a touch during a replay, in test/log.sh
+  // that write, though std doesn't document it. These tests pin that:
+  // - "a log that's changed stops the next order, and one that's only touched doesn't", in
+  //   log_meddling.tests
+  // - touch_during_a_replay_does_no_harm, in test/log.sh
   file.add("")
   file
 }
