@@ -44,7 +44,7 @@
 ### The log
 - `save` is refused for the first of these: a log is being kept, there's no name, the file exists, or it can't be written.
 - The name is all that follows the word `save`, trimmed, so its case and commas are kept. It can be any path, and `~` isn't expanded.
-- `save` writes the whole voyage, with any earlier sittings, or no file. If the new file then can't be synced or locked, the reply is that it can't be written, and it isn't kept up.
+- `save` writes the whole voyage, with any earlier sittings, or no file. If the new file then can't be synced or locked, the reply is that it can't be written, and the file stays but isn't kept up.
 - Play writes an order as it was typed. A log may also hold one that changes nothing, such as `clear` with no buoys out, and its lines may end in LF or CR LF.
 - The welcome ends with "Welcome back" if the log holds any whole order, even one that changed nothing.
 - A last line with no ending is dropped whatever it holds, once the rest of the log has been accepted. Directly above the welcome's last line comes "Line 2 of the log had no line ending, so it was dropped.", where the heading is line 1.

@@ -1,13 +1,17 @@
 # The Republic of Rowboat
 
-Your rowboat has declared independence on a crowded bay, where every patch of water belongs to whoever has the nearest flag, and a tie is nobody's. Anchor a few buoys so that your waters hold every oyster bed (`O`) and the sea gate (`S`), hold no ferry lane (`===`) or jetty (`###`), and are all in one piece.
+This is a territory puzzle for one player, which you play by typing lines in a terminal. Your rowboat has declared independence on a crowded bay, where every patch of water belongs to whoever has the nearest flag, and a tie is nobody's. You win a bay by anchoring a few flagged buoys so that your waters hold every oyster bed (`O`) and the sea gate (`S`), hold no ferry lane (`===`) or jetty (`###`), and are all in one piece.
 
-There are eight bays in the story, and an invented one for every number after that. Build it, and run it in a UTF-8 terminal:
+There are eight charted bays in the story, and an invented, uncharted one for every number after that.
+
+## How to play
+
+Build the game, and run it in a UTF-8 terminal:
 
     stet build
     tmp/main
 
-It reads one order from each line. In the first bay, `f2` wins the oysters, but goes too far:
+Type one order on each line. After each move, the game draws the borders and lists the protests, which are what keeps you from winning. Your rowboat is `(R)`, your buoys are `(*)`, and your waters lie inside the heavy line. In the first bay, typing `f2` wins the oysters, but goes too far:
 
 ```
      A   B   C   D   E   F   G   H   I
@@ -34,25 +38,46 @@ Protests:
 
 | Order | What it does |
 |-|-|
-| `anchor E4`, `move E4 F5`, `lift F5` | Handles the buoys. A bare `E4` anchors one, or lifts the one that's there. You can anchor or lift several, as in `lift F4 and G4` |
-| `undo`, `clear` | Takes back the last move in this bay, or lifts every buoy |
-| `look` | Draws the borders and lists the protests |
-| `survey` | Marks where a buoy could go, and where it would cause an incident |
-| `survey F3` | Marks just the places from which a buoy would claim F3 |
-| `why F3` | Shows the squared distances that decide F3, and for a free square, what a buoy there would do |
-| `hint` | Says what to lift, or roughly where to anchor next. Ask again for the exact square |
-| `bays`, `bay 3` | Lists the bays, with your wins and where you have buoys out, or sails to one, won or not. Each keeps its buoys and its moves to undo |
-| `next` | Sails to the first bay after this one that you haven't won, charted or uncharted. It never goes back to an earlier one |
-| `save FILE` | Writes the voyage so far to a new log, and keeps it up from then on |
-| `help`, `quit` | Shows the rules and the chart's legend, or leaves |
+| `anchor E4`, `move E4 F5`, `lift F5` | These handle the buoys. A bare `E4` anchors one, or lifts the one that's there. You can anchor or lift several, as in `lift F4 and G4`. |
+| `undo`, `clear` | The first takes back the last move in this bay, and the second lifts every buoy. |
+| `look` | This draws the borders and lists the protests. |
+| `survey` | This marks where a buoy could go, and where it would cause an incident by claiming a lane or a jetty. |
+| `survey F3` | This marks just the places from which a buoy would claim F3. |
+| `why F3` | This shows the squared distances that decide F3, and for a free square, what a buoy there would do. |
+| `hint` | This says what to lift, or roughly where to anchor next. Ask again for the exact square. |
+| `bays` | This lists the bays, with your wins and where you have buoys out. |
+| `bay 3` | This sails to any bay, won or not. Each starts with no buoys out, and then keeps its buoys and its moves to undo. |
+| `next` | This sails to the first bay after this one that you haven't won, charted or uncharted. It never goes back to an earlier one. |
+| `save FILE` | This writes the voyage so far to a new log, and keeps it up from then on. |
+| `help`, `quit` | The first shows the rules and the chart's legend, and the second leaves. |
 
 ## Carrying on another day
 
-Quitting loses the voyage unless you keep a ship's log. Type `save voyage.log` during play, or start with:
+Quitting loses the voyage unless you keep a ship's log. Type `save voyage.log` during play, or start with `--log voyage.log`, which resumes the voyage in that file and keeps it up, or starts a new log if the file is missing or empty. You get back the bay that you were in, the bays won, and every bay's buoys and moves to undo. `save` never replaces a file, and without it or `--log` no file is touched.
 
-    tmp/main --log voyage.log
+This example starts with no voyage.log. The first run wins the first bay with `h3` and keeps a log, and the second resumes it. `tail` leaves out the charts.
 
-That resumes the voyage in the file and keeps it up, or starts a new log if the file is missing or empty. You get back the bay that you were in, the bays won, and every bay's buoys and moves to undo. `save` never replaces a file, and without it or `--log` no file is touched.
+```
+$ printf 'h3\nquit\n' | tmp/main --log voyage.log | tail -n 9
+Buoys: H3, with 0 in the boat.
+Protests: none.
+
+*** The Republic is recognized in Independence Cove! ***
+Type next to sail on.
+
+
+The Republic ships its oars, with 1 bay won.
+
+$ cat voyage.log
+Ship's log of the Republic of Rowboat
+h3
+$ printf 'quit\n' | tmp/main --log voyage.log | tail -n 5
+Welcome back. The log shows 1 bay won. Type bays for the list.
+
+
+The Republic ships its oars, with 1 bay won.
+
+```
 
 A log is plain text, which you can edit between sittings. After its heading, each line is an order that moves buoys or sails, in any spelling that you could type:
 
@@ -68,7 +93,13 @@ Each order is on the disk before it's answered, and if it can't be written the g
 
 If the log is moved, removed, replaced or edited during play, it's no longer being kept. Type `save` and a name that's free, and the whole voyage is written there and kept up. Until then, an order that would be logged ends the game with status 1 and no reply, and so does quitting. Touching the log, backing it up or changing its permissions does no harm.
 
-**Some edits aren't noticed at once.** An order goes by the file's size and times, so it can miss an edit that keeps the size and comes in the same instant as an earlier order: within a tick of the disk's clock, which is a few milliseconds, or two seconds on FAT. It can also miss one that doesn't move the times, such as a write through a memory mapping. Orders are then still added to the edited log. `save` and quitting compare every byte, so they notice those edits too, and miss only a change that's made as they read the file, or later.
+### Limits
+- Quotes in a `save` name are part of the name, so type `save my voyage.log` without them.
+- If you mistype the name after `--log`, the game starts a new log without saying so.
+- A log with a byte-order mark, which some editors add, is refused as having no heading.
+- Resuming takes about 10 ms for each uncharted bay that you have visited.
+- A `save` that can't lock its new file leaves it behind, though it says that the log can't be written.
+- Some edits aren't noticed at once. An order goes by the file's size and times, so it can miss an edit that keeps the size and comes in the same instant as an earlier order: within a tick of the disk's clock, which is a few milliseconds, or two seconds on FAT. It can also miss one that doesn't move the times, such as a write through a memory mapping. Orders are then still added to the edited log. `save` and quitting compare every byte, so they notice those edits too, and miss only a change that's made as they read the file, or later.
 
 ## How far it's checked
 
