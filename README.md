@@ -101,41 +101,36 @@ If the log is moved, removed, replaced or edited during play, it's no longer bei
 - A `save` that can't lock its new file leaves it behind, though it says that the log can't be written.
 - Some edits aren't noticed at once. An order goes by the file's size and times, so it can miss an edit that keeps the size and comes in the same instant as an earlier order: within a tick of the disk's clock, which is a few milliseconds, or two seconds on FAT. It can also miss one that doesn't move the times, such as a write through a memory mapping. Orders are then still added to the edited log. `save` and quitting compare every byte, so they notice those edits too, and miss only a change that's made as they read the file, or later.
 
-## How far it's checked
+## What is proved, and what is only tested
 
-**Proved,** for every bay and layout:
-- Water belongs to the nation with the strictly nearest flag, by exact squared distance. A tie between nations is nobody's.
-- A layout wins exactly when its waters all connect to the rowboat, and hold every required square and no forbidden one.
-- The squares under protest are exactly those that are forbidden but claimed, required but unclaimed, or cut off.
-- There are never more buoys out than were supplied, and each is alone on open water.
-- A legal move is carried out exactly, and any other is refused, for a reason that's true, and changes nothing. A refusal asks you to lift a buoy only when there's one to lift, and lifting would free enough.
-- Undo brings back the layout from before the last move that changed it in this bay, on any visit. Unless it's refused, it always changes which squares hold your buoys. Moving a buoy to its own square keeps their order, and leaves nothing to undo.
-- When you come back to a bay, or sail to the one that you're in, your buoys, their order and your moves to undo are just as you left them, whatever you did elsewhere.
-- Typing `next` takes you to the lowest-numbered bay ahead that you haven't won, or changes nothing if there's none. Every bay keeps its win, its buoys and its moves to undo.
-- The line that's chosen to follow a win is "Type next to sail on." just when `next` would sail.
-- A square where a buoy would cause an incident is in no winning layout.
-- The search for a win comes to an end, and misses none. What it finds is legal, wins, keeps the buoys that it was given and adds as few as it can.
-- The bay that you're in can be won, and only with all of its buoys. That's because each bay is solved first: the story's when the program is built, and an invented one on your first visit, with unfit drafts thrown away.
-- A hint says that the bay is won just when it is, and asks you to lift something just when no win keeps all of your buoys. It picks exactly the buoys that cause incidents, or if there are none, as few as will let you win. A square that it points at is free, and is in a win with all of your buoys.
-- A move that wins a bay marks it as won. Only a winning layout in that bay can do so, and it stays won.
-- An order is kept for the log exactly when it changes a layout or the current bay, and any other leaves every bay's buoys and moves to undo alone. Replaying that one line, from the same point in the voyage, has just the effect that the order had in play.
-- No line of a log, however edited, does anything to a layout or a win that typing it wouldn't. A log's `next` counts as typing `bay` and the following number.
-- With a log, a reply is printed only after the step that puts new orders on the disk has succeeded. That they're the right orders is only tested.
-- With a log, quitting only succeeds after the open file has been read back and found to match the run's own copy of it. That the copy is the whole voyage, and that the file still has the log's name, are only tested.
-- A run that has kept up a log only ends with status 0 if all that it printed has been written.
-- Resuming notes a dropped line just when it cuts the file. The line's number, and that the welcome reports it, are only tested.
+A proof holds for every bay and layout, but a test only tries some. The proofs don't cover which move a line asks for, such as which buoys `clear` lifts, or the words and charts that are printed. They don't rule out a crash, or say how long anything takes. `stet prove` checks the proofs, and `stet test --scripts` runs the tests.
 
-**The proofs don't cover** which move a line asks for, such as which buoys `clear` or a bare `E4` lifts, or the words and charts that are printed. They don't rule out a crash, or say how long anything takes.
+### Borders and wins
+**Proved.** Water belongs to the nation with the strictly nearest flag, by exact squared distance, and a tie is nobody's. A layout wins exactly when its waters all connect to the rowboat, and hold every required square and no forbidden one. The squares under protest are exactly those that break that rule. A move that wins a bay marks it as won, nothing but a winning layout there can, and it stays won.
 
-**Only tested:**
-- The chart, the protests' wording, `survey` and `why`. These are compared with a plain model of the rules, on 200 layouts in the story's bays.
-- That a hint's words name the squares that it picked, that its rough patch holds the exact square, and that following one hint after another wins.
-- That typing `lift` and a hint's list lifts exactly those buoys, and that any list of squares that the game prints can be typed back.
-- That a typed line is taken for the right move or sailing order, what an arrival or `bays` says, the count of bays that `next` says it passed, and how a refusal is worded. Long sittings are compared with a plain logbook.
-- That a whole log, written to a file and read back, brings back the voyage to the last answered order or the one under way. That's tried with simulated kills, power cuts, failing disks and racing runs, and with a real kill.
-- Which files `--log` and `save` refuse, and that those are left as they were.
-- That an order or a `save` notices a log that has been moved, removed, replaced or changed, and isn't stopped by a touch, a backup or new permissions.
-- That no other reply tells you to type `next`.
-- That a log of 100,000 orders in 100 bays opens within five seconds, and isn't read again for each order.
-- That a number gives the bay that it always has. Bays 1 to 109 and four far-off ones are pinned.
-- That inventing a bay comes to an end, and gives one with a sea gate, oyster beds and a ferry lane. Only the pinned bays check what's in it.
+**Only tested.** The chart, the protests' wording, `survey` and `why` are compared with a plain model of the rules, on 200 layouts.
+
+### Moves
+**Proved.** There are never more buoys out than were supplied, and each is alone on open water. A legal move is carried out exactly. Any other changes nothing, and is refused for a reason that's true. Undo brings back the layout from before the last move that changed it in this bay, and unless it's refused, always changes which squares hold buoys.
+
+**Only tested.** Long sittings are compared with a plain model, to check that each line is taken for the right order. Other tests check how refusals are worded, and that a list of squares that the game prints can be typed back.
+
+### Bays and sailing
+**Proved.** The bay that you're in can be won, and only with all of its buoys. A bay keeps its buoys, their order and its moves to undo, whatever you do elsewhere. Typing `next` takes you to the first bay ahead that you haven't won, or changes nothing if there's none. The line that's chosen to follow a win says to type `next` just when that would sail.
+
+**Only tested.** Tests check what an arrival and `bays` say, how many bays `next` says it passed, and that no other reply tells you to type `next`. Bays 1 to 109 and four far-off ones are pinned, so that a number always gives the same bay. Only tests show that inventing a bay comes to an end, and what it puts there.
+
+### Hints
+**Proved.** The search for a win comes to an end and misses none, and what it finds wins with as few more buoys as possible. A square where a buoy would cause an incident is in no win. A hint says that the bay is won just when it is, and asks you to lift just when no win keeps all of your buoys. It then picks exactly the buoys that cause incidents, or if there are none, as few as will let you win. A square that it points at is free, and is in a win with all of your buoys.
+
+**Only tested.** Tests check that a hint's words name the squares that it picked, that its rough patch holds the exact square, that typing `lift` and its list lifts just those buoys, and that following one hint after another wins.
+
+### What a log holds
+**Proved.** An order is kept for the log exactly when it changes a layout or the current bay. Replaying that one line, from the same point, has just the effect on the voyage that the order had. No line of a log does anything to a layout or a win that typing it wouldn't, where a log's `next` counts as `bay` and the following number.
+
+**Only tested.** That a whole log brings back the voyage, to the last answered order or the one under way, is tried with simulated kills, power cuts, failing disks and racing runs, and with a real kill. A log of 100,000 orders in 100 bays has to open within five seconds, and not be read again for each order.
+
+### The log's file
+**Proved.** With a log, a reply is printed only after the step that puts new orders on the disk has succeeded, and quitting only succeeds after the open file has been read back and found to match the run's own copy. A run that has kept up a log only ends with status 0 if all that it printed has been written. Resuming notes a dropped line just when it cuts the file.
+
+**Only tested.** Tests check that the right orders are written, that the run's copy is the whole voyage, and that the welcome reports a dropped line by its number. They check which files `--log` and `save` refuse, and that those are left as they were. They also check that an order, `save` and quitting notice a log that was moved, removed, replaced or edited, and aren't stopped by a touch, a backup or new permissions.
